@@ -1,0 +1,13 @@
+// A place in the club is a numbered peg in the changing hut. This is one peg in one season.
+
+// What a member has said about a season.
+pub type Choice = undecided | renew | rest | leave
+
+// People are known by the ids of their cards. `was_lent` stays true after the borrower has gone.
+pub data Peg {
+  holder: Text? = none,
+  choice: Choice = :undecided,
+  chosen_at: Moment = Moment.epoch(),
+  borrower: Text? = none,
+  was_lent: Bool = false,
+} where if was_lent { holder is not none and choice is :rest | :leave } else { borrower is none }

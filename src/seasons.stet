@@ -1,0 +1,63 @@
+// Opening seasons, and what the secretary announces about them.
+import calls
+import time
+import server/backend { Now, Staff, Tx, User }
+import ../share/winters { winter_name }
+import ./club_time { day_of }
+import ./peg { Peg }
+import ./state { Note, Season, State }
+
+// What the secretary tells everyone about a season.
+pub data Notice { reply_by: time.Date, message: Note }
+
+pub type PegCount = Int where 1 <= it <= 500, "A hut has from 1 to 500 pegs."
+
+pub data CurrentSeason { year: Int, is_first: Bool, notice: Notice }
+pub data Calendar { today: time.Date, season: CurrentSeason? }
+
+export query current(_user: User, now: Now, db: State) -> Calendar {
+  season = db.season.map(it => CurrentSeason {
+    year: it.year,
+    is_first: it.is_first,
+    notice: notice_of(it),
+  })
+
+  Calendar { today: day_of(now), season }
+}
+
+fn notice_of(season: Season) -> Notice {
+  Notice { reply_by: season.reply_by, message: season.message }
+}
+
+// Starts the book with an empty hut, in the winter that's under way or the one that's coming.
+export mutation open_first(
+  _staff: Staff,
+  edit db: State,
+  edit tx: Tx,
+  year: Int,
+  peg_count: PegCount,
+  notice: Notice,
+) {
+  if db.season is not none { fail calls.invalid("The book has already been started.") }
+  today = day_of(tx.now)
+  if year < today.year - 1 {
+    fail calls.invalid("The winter of {winter_name(year)} is over.")
+  }
+
+  check_year(year, today)
+  check_reply_date(notice, today)
+  for number in 1..=peg_count { db.pegs.insert((year, number), Peg {}) }
+  db.season = Season { year, is_first: true, reply_by: notice.reply_by, message: notice.message }
+}
+
+fn check_year(year: Int, today: time.Date) {
+  if year > today.year {
+    fail calls.invalid("The winter of {winter_name(year)} can't be opened until {year}.")
+  }
+}
+
+fn check_reply_date(notice: Notice, today: time.Date) {
+  if notice.reply_by < today {
+    fail calls.invalid("That day has already passed.", field: "reply_by")
+  }
+}
