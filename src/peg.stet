@@ -11,3 +11,8 @@ pub data Peg {
   borrower: Text? = none,
   was_lent: Bool = false,
 } where if was_lent { holder is not none and choice is :rest | :leave } else { borrower is none }
+
+// Whether it's a permanent place for someone new. A leaver's borrower keeps their winter.
+pub fn Peg.can_be_given(self) -> Bool {
+  (@holder is none or @choice is :leave) and @borrower is none
+}

@@ -1,13 +1,10 @@
 import test_tabs
 import server/scenarios
 import ./account { joined, signed_in }
+import ./club { notice_for }
 import ./main { play }
 
 with scenarios
-
-fn notice_for(day: Str) -> Notice {
-  Notice { reply_by: time.Date.parse(day) else never, message: "" }
-}
 
 test "the secretary starts the book, and everyone sees its season" with test_tabs {
   play(() => {

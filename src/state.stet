@@ -1,7 +1,12 @@
 // What the server saves, and the rules that it follows. Rows are held in memory, and each change is
 // synced to a log on disk before the reply is sent.
+part lookups
+
+import calls
+import email { Email }
 import time
 import server/members
+import server/private_rows { Private }
 import server/saved_state
 import server/store
 import ./peg { Peg }
@@ -13,13 +18,56 @@ pub type UserName = Text
 
 pub type Note = Text where it.char_count() <= 1_000, "Keep this to 1,000 characters."
 
+pub type Phone = Text
+  where it.size <= 30 and it.bytes.all(c => c is '0'..='9' | ' ' | '+' | '-' | '(' | ')'),
+    "Enter a phone number, such as 040 123 4567."
+
+// Someone in the book. Many never sign in, and the secretary acts for them.
+pub data Card { name: UserName, account_id: Text? = none }
+pub data CardIndexes { account: store.Index<Text> }
+
+pub CardIndexes is store.Indexes<Text, Card> {
+  fn add_keys(edit self, _id: Text, card: Card) {
+    if card.account_id is some(id) { @account.add_unique(id) }
+  }
+}
+
+// `note` is the secretary's.
+pub data Contact { phone: Phone, email: Email?, note: Note }
+
+// A season's year, and a peg's number.
+pub type PegKey = (Int, Int)
+
+// Each is by year and card. `user` has both holders and borrowers, so nobody can have two pegs.
+pub data PegIndexes {
+  holder: store.Index<(Int, Text)>,
+  borrower: store.Index<(Int, Text)>,
+  user: store.Index<(Int, Text)>,
+}
+
+pub PegIndexes is store.Indexes<PegKey, Peg> {
+  fn add_keys(edit self, key: PegKey, peg: Peg) {
+    if peg.holder is some(id) {
+      @holder.add_unique((key.0, id))
+      @user.add_unique((key.0, id))
+    }
+
+    if peg.borrower is some(id) {
+      @borrower.add_unique((key.0, id))
+      @user.add_unique((key.0, id))
+    }
+  }
+}
+
 // `year` is the one that the season starts in.
 pub data Season { year: Int, is_first: Bool, reply_by: time.Date, message: Note }
 
 pub type State {
   pub names: store.Table<Text, UserName> = store.Table(),  // by account id
   pub season: Season? = none,  // the current one, which a new book doesn't have yet
-  pub pegs: store.Table<(Int, Int), Peg> = store.Table(),  // by year and number
+  pub cards: store.Table<Text, Card, store.InMemory, CardIndexes> = store.Table(),
+  pub contacts: store.Table<Text, Private<Contact>> = store.Table(),  // by card
+  pub pegs: store.Table<PegKey, Peg, store.InMemory, PegIndexes> = store.Table(),
 }
 
 pub State is store.Tables
@@ -46,7 +94,7 @@ pub State is saved_state.Stored {
   // nothing is saved. To add a rule, copy one of these, and test it in state.tests.
   fn rules(before: State, after: State, edit tx: saved_state.Tx) {
     // A new table won't compile until it's listed here. Give it a rule, or write `name: _`.
-    State { names, season: _, pegs: _ } = after
+    State { names, season: _, cards: _, contacts: _, pegs: _ } = after
 
     only_own_name = names.all_changes(before.names, (member_id, _, _) => member_id == tx.user_id)
     tx.guard_rule(

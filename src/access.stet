@@ -1,0 +1,54 @@
+// Who may see and do what. An export that isn't only for the secretary gets its card from here, and
+// doesn't test the user itself.
+import calls
+import email { Email }
+import server/backend { User }
+import server/private_rows { Private }
+import ./roles { Role }
+import ./state { Card, Contact, Phone, State }
+
+pub fn is_secretary(user: User) -> Bool { user.role >= Role.secretary.rank() }
+
+pub fn own_card_id(db: State, user: User) -> Text? {
+  (id, _) = try db.cards.find(it => it.account, user.id)
+  id
+}
+
+// A card can be read and acted on by the person whose it is, and by the secretary.
+pub fn card(db: State, user: User, id: Str) -> Card {
+  claim succeeds
+    == (db.cards.row(id) is some(saved) and (user.role >= 1 or saved.account_id == user.id))
+
+  if db.cards.get(id) is some(found) and (is_secretary(user) or found.account_id == user.id) {
+    return found
+  }
+
+  fail calls.not_found("There's no such card.")
+}
+
+// The note in it is blank for everyone but the secretary.
+pub fn contact(db: State, user: User, id: Str) -> Contact {
+  claim if succeeds and user.role < 1 {
+    db.cards.row(id) is some(own) and own.account_id == user.id and result.note == ""
+  }
+
+  _ = card(db, user, id)
+  found = unlocked(db, id)
+  Contact { ..found, note: if is_secretary(user) { found.note } else { "" } }
+}
+
+// This gives away nothing but the id of a card whose address the caller already has.
+pub fn card_with_email(db: State, address: Email) -> Text? {
+  db.contacts.all().keys().first_where(id => unlocked(db, id).email == address)
+}
+
+// This is here since it has to keep a note that the user may not read.
+pub fn set_phone(edit db: State, user: User, id: Str, phone: Phone) {
+  _ = card(db, user, id)
+  db.contacts.put(id, Private(id, Contact { ..unlocked(db, id), phone }))
+}
+
+fn unlocked(db: State, id: Str) -> Contact {
+  stored = db.contacts.get(id) else panic("a card is saved with its contact")
+  stored.read(private_rows.read_as(id)) else panic("a contact belongs to its card")
+}

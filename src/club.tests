@@ -1,0 +1,36 @@
+// Helpers for scenes, which set up a club through the calls that the page would make.
+import email { Email }
+import time
+import server/scenarios { TestClient }
+import ./account { signed_in }
+import ./cards { CardPage }
+import ./contacts { Details }
+import ./renewals
+import ./seasons { Notice }
+
+pub fn day(text: Str) -> time.Date { time.Date.parse(text) else never }
+
+pub fn notice_for(reply_by: Str) -> Notice { Notice { reply_by: day(reply_by), message: "" } }
+
+// The address is the one that `joined(name)` signs up with.
+pub fn details_for(name: Str) -> Details {
+  Details { name, phone: "040 123 4567", email: Email.read("{name}@example.com") }
+}
+
+// The secretary, and the ids of the cards that they've added, by name.
+pub data Club { secretary: TestClient, ids: Map<Text, Text> = Map() }
+
+// Starts the book in 2026–27. The members get the pegs from 1 on.
+pub fn Club.new(peg_count: Int, members: [Str]) -> Club {
+  var club = Club { secretary: signed_in("admin") }
+  club.secretary.send(Server.seasons.open_first(2026, peg_count, notice_for("2027-03-02")))
+  for name in members {
+    club.ids[name] = club.secretary.send(Server.renewals.add_member(details_for(name)))
+  }
+
+  club
+}
+
+pub fn Club.id(self, name: Str) -> Text { @ids.get(name) else panic("they have no card") }
+
+pub fn Club.card(self, name: Str) -> CardPage { @secretary.send(Server.cards.one(@id(name))) }

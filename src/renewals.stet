@@ -1,0 +1,57 @@
+// The members, and what each of them does with their peg this season.
+import calls
+import fields
+import server/backend { Staff, Tx, User }
+import ./access
+import ./contacts { Details, write_card }
+import ./peg { Choice, Peg }
+import ./state { State }
+
+// A member's peg in one season. `borrower` is a name.
+pub data Place { year: Int, peg: Int, choice: Choice, borrower: Text?, was_lent: Bool }
+
+// Returns none for someone who isn't a member.
+pub fn place_of(db: State, id: Str) -> Place? {
+  (key, peg) = try db.held_peg(id)
+  borrower = peg.borrower.map(it => db.name_on(it))
+  Place { year: key.0, peg: key.1, choice: peg.choice, borrower, was_lent: peg.was_lent }
+}
+
+pub data MemberRow {
+  key id: Text,
+  peg: Int,
+  name: Text,
+  phone: Text,
+  choice: Choice,
+  borrower: Text?,
+}
+
+pub MemberRow is fields.Fields
+
+export query list(staff: Staff, db: State) -> List<MemberRow> {
+  db.current_pegs().filter_map(((key, peg)) => {
+    id = try peg.holder
+    some(MemberRow {
+      id,
+      peg: key.1,
+      name: db.name_on(id),
+      phone: access.contact(db, User.of_staff(staff), id).phone,
+      choice: peg.choice,
+      borrower: peg.borrower.map(it => db.name_on(it)),
+    })
+  })
+}
+
+// Copies in someone who was a member before the book was started, and returns their card's id.
+export mutation add_member(_staff: Staff, edit db: State, edit tx: Tx, details: Details) -> Text {
+  if not db.open_season().is_first {
+    fail calls.invalid("After the book's first season, new members come from the waiting list.")
+  }
+
+  (key, _) =
+    db.peg_to_give() else fail calls.invalid("Every peg is taken. Add one to the hut first.")
+  id = tx.new_id()
+  write_card(edit db, tx, id, details)
+  db.pegs.put(key, Peg { holder: id })
+  id
+}
