@@ -11,3 +11,8 @@
 .sign-in-again::backdrop { background: var(--background) }
 fieldset[name=code] { display: contents }
 .short-form { max-width: 32rem }
+
+/* Each thing that can happen to a peg has one color, wherever it's shown. */
+.tint-renew { --tint: light-dark(#1d5c8a, #7db9e6) }
+.tint-rest { --tint: light-dark(#6a55a8, #b9a8f0) }
+.tint-leave { --tint: light-dark(#1f7355, #6fd0a8) }

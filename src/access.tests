@@ -38,7 +38,7 @@ test "only staff can tell what a member's email address is" with scenarios {
 // List what a lower role may use after `except`, so that a route that's added later is refused too.
 const only_for_the_secretary = """
   /_calls/* except /_calls/account/* /_calls/reset/* /_calls/session /_calls/sign_out /_calls/live
-  /_calls/seasons/current /_calls/cards/mine /_calls/cards/set_phone
+  /_calls/seasons/current /_calls/cards/mine /_calls/cards/set_phone /_calls/renewals/choose
   """
 
 const only_for_admins = """

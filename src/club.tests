@@ -1,11 +1,13 @@
 // Helpers for scenes, which set up a club through the calls that the page would make.
+import calls { ExportCall, Seen }
 import email { Email }
 import time
 import server/scenarios { TestClient }
 import ./account { signed_in }
 import ./cards { CardPage }
 import ./contacts { Details }
-import ./renewals
+import ./peg { Choice }
+import ./renewals { Answer }
 import ./seasons { Notice }
 
 pub fn day(text: Str) -> time.Date { time.Date.parse(text) else never }
@@ -34,3 +36,15 @@ pub fn Club.new(peg_count: Int, members: [Str]) -> Club {
 pub fn Club.id(self, name: Str) -> Text { @ids.get(name) else panic("they have no card") }
 
 pub fn Club.card(self, name: Str) -> CardPage { @secretary.send(Server.cards.one(@id(name))) }
+
+// The call that makes a member's choice, from a screen that's up to date now.
+pub fn Club.choosing(self, name: Str, choice: Choice) -> ExportCall<()> {
+  place = @card(name).place else panic("they aren't a member")
+  Server.renewals.choose(
+    @id(name),
+    Seen.of(Answer { year: place.year, choice: place.choice }),
+    choice,
+  )
+}
+
+pub fn Club.choose(self, name: Str, choice: Choice) { @secretary.send(@choosing(name, choice)) }

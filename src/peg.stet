@@ -16,3 +16,13 @@ pub data Peg {
 pub fn Peg.can_be_given(self) -> Bool {
   (@holder is none or @choice is :leave) and @borrower is none
 }
+
+// Returns false, and changes nothing, if that would take back a peg that has been lent.
+pub fn Peg.choose(edit self, choice: Choice, now: Moment) -> Bool {
+  claim result == (not old @was_lent or choice is :rest | :leave)
+  claim if result { self == Peg { ..old self, choice, chosen_at: now } } else { self == old self }
+
+  if @was_lent and choice is :renew | :undecided { return false }
+  self = Peg { ..self, choice, chosen_at: now }
+  true
+}

@@ -1,5 +1,5 @@
 // The members, and what each of them does with their peg this season.
-import calls
+import calls { Seen }
 import fields
 import server/backend { Staff, Tx, User }
 import ./access
@@ -54,4 +54,27 @@ export mutation add_member(_staff: Staff, edit db: State, edit tx: Tx, details: 
   write_card(edit db, tx, id, details)
   db.pegs.put(key, Peg { holder: id })
   id
+}
+
+// The answer that someone was looking at when they chose another.
+pub data Answer { year: Int, choice: Choice }
+
+export mutation choose(
+  user: User,
+  edit db: State,
+  edit tx: Tx,
+  id: Text,
+  seen: Seen<Answer>,
+  choice: Choice,
+) {
+  _ = access.card(db, user, id)
+  (key, saved) = db.held_peg(id) else fail calls.invalid("This card doesn't have a peg any more.")
+  var peg = saved
+  if not peg.choose(choice, tx.now) {
+    fail calls.invalid("A borrower has already accepted this peg. It comes back next season.")
+  }
+
+  seen.check_unchanged(Answer { year: key.0, choice: saved.choice })
+  if choice == saved.choice { return }
+  db.pegs.put(key, peg)
 }

@@ -1,13 +1,13 @@
-// What the server saves, and the rules that it follows. Rows are held in memory, and each change is
-// synced to a log on disk before the reply is sent.
+// What the server saves. rules.stet says how it may change, and access.stet who may see it.
 part lookups
+part rules
 
 import calls
 import email { Email }
 import time
 import server/members
 import server/private_rows { Private }
-import server/saved_state
+import server/saved_state { Tx }
 import server/store
 import ./peg { Peg }
 import ./roles { Role }
@@ -83,23 +83,4 @@ pub const store_options: saved_state.Options = saved_state.Options {
     // the rest, so say that in your README.
     top_role: Role.admin.rank(),
   },
-}
-
-pub State is saved_state.Stored {
-  keeps_members = true
-  keeps_jobs = true
-  staff_role = Role.secretary.rank()  // The lowest rank for an export that takes `Staff`.
-
-  // This runs after every change, whichever mutation, job or sign-up made it. If a rule is broken,
-  // nothing is saved. To add a rule, copy one of these, and test it in state.tests.
-  fn rules(before: State, after: State, edit tx: saved_state.Tx) {
-    // A new table won't compile until it's listed here. Give it a rule, or write `name: _`.
-    State { names, season: _, cards: _, contacts: _, pegs: _ } = after
-
-    only_own_name = names.all_changes(before.names, (member_id, _, _) => member_id == tx.user_id)
-    tx.guard_rule(
-      "only staff can set someone else's name",
-      only_own_name or tx.role >= Role.secretary.rank(),
-    )
-  }
 }

@@ -1,0 +1,84 @@
+// A member's peg, and the three things that they can do with it. The secretary uses it too.
+import calls
+import icons { Icon }
+import widgets/dialog
+import ../../share/winters { winter_name }
+import ../../src/peg { Choice }
+import ../../src/renewals { Answer, Place }
+
+pub view PlacePanel(id: Str, place: Place) {
+  live decision = calls.deciding_on(Answer { year: place.year, choice: place.choice })
+
+  fn choose(choice: Choice) {
+    if choice == place.choice { return }
+    if choice is :leave and not await confirm_leaving(place.peg) { return }
+    await Server.renewals.choose(id, @decision.seen, choice)
+  }
+
+  <div class="choices" role="group" aria-label="This winter">
+    <ChoiceButton
+      choice={:renew}
+      place={place}
+      label="Renew"
+      disabled={place.was_lent}
+      on.click={await choose(:renew)}
+    >
+      <Icon name={icons.waves}/>
+      <small>"Keep the peg, and swim this winter."</small>
+    </ChoiceButton>
+    <ChoiceButton
+      choice={:rest}
+      place={place}
+      label="Rest for a winter"
+      on.click={await choose(:rest)}
+    >
+      <Icon name={icons.moon}/>
+      <small>"Lend the peg to someone who is waiting, and have it back next season."</small>
+    </ChoiceButton>
+    <ChoiceButton
+      choice={:leave}
+      place={place}
+      label="Leave the club"
+      on.click={await choose(:leave)}
+    >
+      <Icon name={icons.door_open}/>
+      <small>"Give the peg up for good, to the next in line."</small>
+    </ChoiceButton>
+  </div>
+  <p class="outcome" role="status">{consequence(place)}</p>
+}
+
+view ChoiceButton(choice: Choice, place: Place, label: Str, children: view(), ...button) {
+  <button
+    class="plain choice tint-{choice.name}"
+    aria-label={label}
+    aria-pressed={place.choice == choice}
+    ...
+  >
+    <strong>{label}</strong>
+    children()
+  </button>
+}
+
+fn confirm_leaving(peg: Int) -> Bool {
+  await dialog.confirm(
+    "Give up peg {peg} for good?",
+    detail: "Once someone has accepted it, the only way back is the end of the waiting list.",
+    accept: "Give it up",
+    is_destructive: true,
+  )
+}
+
+fn consequence(place: Place) -> Text {
+  (peg, next) = (place.peg, winter_name(place.year + 1))
+  match (place.choice, place.borrower) {
+    (:undecided, _) => "There's no answer yet. Peg {peg} is kept until there is."
+    (:renew, _) => "Peg {peg} is renewed for {winter_name(place.year)}."
+    (:rest, some(name)) => "{name} has peg {peg} for this winter. It comes back in {next}."
+    (:rest, none) if place.was_lent =>
+      "Peg {peg} has been lent, and is waiting for its next borrower. It comes back in {next}."
+    (:rest, none) => "Peg {peg} is free to borrow. It can be taken back until a borrower accepts."
+    (:leave, some(name)) => "{name} has peg {peg} for this winter. Then it goes to a new member."
+    (:leave, none) => "Peg {peg} goes to a new member. The answer can change until someone accepts."
+  }
+}
