@@ -1,11 +1,14 @@
+import calls { Seen }
 import server/access_test { Customer }
-import server/scenarios { anonymous }
+import server/scenarios { TestClient, anonymous }
 import server/two_worlds
 import ./account { joined, signed_in }
-import ./club { Club, details_for }
+import ./cards
+import ./club { Club, day, details_for }
 import ./main { play }
 import ./people { invited }
-import ./renewals
+import ./renewals { Answer }
+import ./waiting { Stake }
 
 // This fails if a user can see or change what's another's, or use what's only for staff. It finds
 // each export by itself, so keep it when you replace the example. If the app is meant to share
@@ -39,6 +42,7 @@ test "only staff can tell what a member's email address is" with scenarios {
 const only_for_the_secretary = """
   /_calls/* except /_calls/account/* /_calls/reset/* /_calls/session /_calls/sign_out /_calls/live
   /_calls/seasons/current /_calls/cards/mine /_calls/cards/set_phone /_calls/renewals/choose
+  /_calls/waiting/apply /_calls/waiting/withdraw
   """
 
 const only_for_admins = """
@@ -60,15 +64,28 @@ fn set_up_users(name: Str) -> Customer {
   expect signed_out.post("/_calls/sign_out", "").status() == 204
   ((clerk, _), (leaver, leaver_id)) =
     (invited("clerk-{name}", :secretary), invited("left-{name}", :secretary))
-  for member in [name, "left-{name}"] {
-    _ = admin.send(Server.renewals.add_member(details_for(member)))
+  for (member, client) in [(Text(name), copy user), ("left-{name}", copy leaver)] {
+    id = admin.send(Server.renewals.add_member(details_for(member)))
+    client.send(
+      Server.renewals.choose(id, Seen.of(Answer { year: 2026, choice: :undecided }), :rest)
+    )
   }
 
   Customer {
-    people: [user],
+    people: [user, set_up_applicant("waiting-{name}", admin)],
     staff: [copy admin, copy clerk],  // They may see every user's data.
     staff_only: [only_for_the_secretary],
     refused: [(signed_out, "/_calls/account/my_name"), (clerk, only_for_admins)],
     leavers: [(leaver, admin.new_call(Server.people.set_disabled(leaver_id, true)))],
   }
+}
+
+// Has someone make each call that's for those who are waiting.
+fn set_up_applicant(name: Str, admin: TestClient) -> TestClient {
+  applicant = joined(name)
+  applicant.send(Server.waiting.apply("040 1"))
+  id = applicant.send(Server.cards.mine())?.id else never
+  applicant.send(Server.waiting.withdraw(id, Seen.of(Stake { applied_on: day("2027-03-01") })))
+  admin.send(Server.waiting.add_again(id))
+  applicant
 }

@@ -5,8 +5,9 @@ import ./access
 import ./contacts { Details, details_of, write_card }
 import ./renewals { Place }
 import ./state { Phone, State }
+import ./waiting { Wait }
 
-pub data CardPage { id: Text, details: Details, has_account: Bool, place: Place? }
+pub data CardPage { id: Text, details: Details, has_account: Bool, place: Place?, wait: Wait? }
 
 export query mine(user: User, db: State) -> CardPage? {
   page_of(db, user, try access.own_card_id(db, user))
@@ -23,6 +24,7 @@ fn page_of(db: State, user: User, id: Str) -> CardPage {
     details: details_of(card, access.contact(db, user, id)),
     has_account: card.account_id is not none,
     place: renewals.place_of(db, id),
+    wait: waiting.wait_of(db, id),
   }
 }
 

@@ -9,6 +9,7 @@ import ./contacts { Details }
 import ./peg { Choice }
 import ./renewals { Answer }
 import ./seasons { Notice }
+import ./waiting
 
 pub fn day(text: Str) -> time.Date { time.Date.parse(text) else never }
 
@@ -48,3 +49,12 @@ pub fn Club.choosing(self, name: Str, choice: Choice) -> ExportCall<()> {
 }
 
 pub fn Club.choose(self, name: Str, choice: Choice) { @secretary.send(@choosing(name, choice)) }
+
+// Puts people on the waiting list, in this order.
+pub fn Club.add_waiting(edit self, names: [Str], since: Str = "2024-10-01") {
+  for name in names {
+    @ids[name] = @secretary.send(Server.waiting.add_applicant(details_for(name), day(since)))
+  }
+}
+
+pub fn Club.line(self) -> List<Text> { @secretary.send(Server.waiting.list()).map(row => row.name) }

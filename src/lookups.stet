@@ -22,3 +22,11 @@ pub fn State.held_peg(self, card_id: Str) -> (PegKey, Peg)? {
 pub fn State.peg_to_give(self) -> (PegKey, Peg)? {
   @current_pegs().filter(((_, peg)) => peg.can_be_given()).min_by(((_, peg)) => peg.chosen_at)
 }
+
+// The cards on the waiting list, from the one that has waited longest.
+pub fn State.waiting_line(self) -> List<(Text, Ticket)> {
+  claim is_permutation(result, @tickets.entries())
+  claim every i in 1..result.size { result[i - 1].1.applied_on <= result[i].1.applied_on }
+
+  @tickets.all().to_list().sorted_by(((_, ticket)) => (ticket.applied_on, ticket.serial[..]))
+}

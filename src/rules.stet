@@ -9,7 +9,7 @@ pub State is saved_state.Stored {
 
   fn rules(before: State, after: State, edit tx: Tx) {
     // A new table won't compile until it's listed here, as a reminder to give it a rule.
-    State { names: _, season: _, cards: _, contacts: _, pegs: _ } = after
+    State { names: _, season: _, cards: _, contacts: _, pegs: _, tickets: _ } = after
     if tx.role < Role.secretary.rank() { guard_own_business(before, after, edit tx) }
 
     kept_holders = tx.keeps_rule(
@@ -17,6 +17,9 @@ pub State is saved_state.Stored {
       holders_stay(before, after),
     )
     proved require kept_holders
+
+    kept_order = tx.keeps_rule("people on the list never change places", order_stays(before, after))
+    proved require kept_order
   }
 }
 
@@ -25,6 +28,10 @@ fn holders_stay(before: State, after: State) -> Bool {
     was = old_peg else return true
     was.holder is none or was.choice is :leave or new_peg?.holder == was.holder
   })
+}
+
+fn order_stays(before: State, after: State) -> Bool {
+  after.tickets.all_changes(before.tickets, (_, was, ticket) => was is none or ticket is none)
 }
 
 // ## What only the secretary may do for someone else
@@ -48,6 +55,9 @@ fn guard_own_business(before: State, after: State, edit tx: Tx) {
   })
 
   tx.guard_rule("only the member or the secretary can make a member's choice", own_choice)
+
+  own_ticket = after.tickets.all_changes(before.tickets, (id, _, _) => after.is_callers(id, tx))
+  tx.guard_rule("only the secretary can put someone else on the list or take them off", own_ticket)
 }
 
 fn State.is_callers(self, card_id: Str, tx: Tx) -> Bool {

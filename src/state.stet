@@ -59,6 +59,9 @@ pub PegIndexes is store.Indexes<PegKey, Peg> {
   }
 }
 
+// A position on the waiting list. `serial` puts those who applied on the same day in order.
+pub data Ticket { applied_on: time.Date, serial: Text }
+
 // `year` is the one that the season starts in.
 pub data Season { year: Int, is_first: Bool, reply_by: time.Date, message: Note }
 
@@ -68,6 +71,7 @@ pub type State {
   pub cards: store.Table<Text, Card, store.InMemory, CardIndexes> = store.Table(),
   pub contacts: store.Table<Text, Private<Contact>> = store.Table(),  // by card
   pub pegs: store.Table<PegKey, Peg, store.InMemory, PegIndexes> = store.Table(),
+  pub tickets: store.Table<Text, Ticket> = store.Table(),  // by card
 }
 
 pub State is store.Tables

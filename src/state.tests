@@ -1,16 +1,19 @@
 // These tests break each rule in rules.stet on purpose. The mutations never do, so nothing else
 // would notice if a rule were weakened or removed.
 
-// Aino is resting on peg 1, and Eero is leaving peg 2. Each account's id is the same as its card's.
+// Aino is resting on peg 1, and Eero is leaving peg 2. Pia and then Olli are waiting.
+// Each account's id is the same as its card's.
 fn sample_book() -> State {
   reply_by = time.date(Moment.epoch())
   var book = State { season: Season { year: 2026, is_first: false, reply_by, message: "" } }
-  for id in ["aino", "eero"] {
+  for id in ["aino", "eero", "pia", "olli"] {
     book.cards.insert(id, Card { name: "Someone", account_id: id })
   }
 
   book.pegs.insert((2026, 1), Peg { holder: "aino", choice: :rest })
   book.pegs.insert((2026, 2), Peg { holder: "eero", choice: :leave })
+  book.tickets.insert("pia", Ticket { applied_on: reply_by, serial: "1" })
+  book.tickets.insert("olli", Ticket { applied_on: reply_by, serial: "2" })
   book
 }
 
@@ -47,4 +50,15 @@ test "a member only loses their peg by choosing to leave" {
   expect broken_by("secretary", book => book.pegs.remove((2026, 2))) == ""
   expect broken_by("secretary", book => book.pegs.remove((2026, 1))).contains("only loses")
   expect broken_by("secretary", book => book.pegs.put((2026, 1), Peg {})).contains("only loses")
+}
+
+test "people on the list never change places" {
+  first = Ticket { applied_on: time.date(Moment.epoch()), serial: "0" }
+  expect broken_by(each("olli", "secretary"), book => book.tickets.put("olli", first))
+    .contains("change places")
+}
+
+test "only the secretary can take someone else off the list" {
+  expect broken_by(each("pia", "secretary"), book => book.tickets.remove("pia")) == ""
+  expect broken_by("olli", book => book.tickets.remove("pia")).contains("take them off")
 }

@@ -5,8 +5,10 @@ import ../../share/winters { winter_name }
 import ../../src/cards
 import ../../src/renewals { Place }
 import ../../src/seasons
-import ./layout { Shell }
+import ../../src/waiting
+import ./layout { Field, Shell }
 import ./place_panel { PlacePanel }
+import ./wait_panel { WaitPanel }
 
 view HomeScreen() at "/" in Shell {
   live calendar = await Server.seasons.current()
@@ -17,6 +19,11 @@ view HomeScreen() at "/" in Shell {
     if @card is some(card) and card.place is some(place) {
       <Question place={place} reply_by={season.notice.reply_by} today={@calendar.today}/>
       <PlacePanel id={card.id} place={place}/>
+    } else if @card is some(card) and card.wait is some(wait) {
+      <h2>"Your place in the line"</h2>
+      <WaitPanel id={card.id} wait={wait}/>
+    } else {
+      <Application phone={@card?.details.phone else ""}/>
     }
   } else {
     <h1>"The book hasn't been started yet"</h1>
@@ -34,4 +41,25 @@ view Question(place: Place, reply_by: time.Date, today: time.Date) {
       </p>
     }
   }
+}
+
+view Application(phone: Str) {
+  <h2>"Would you like to swim with us?"</h2>
+  <p>
+    "The hut is small, so there's a line for its pegs. While you wait, you may be offered a winter on the peg of a member who is resting."
+  </p>
+  <form class="card short-form" on.submit={await Server.waiting.apply(form)}>
+    <Field
+      label="Your phone number"
+      name="phone"
+      type="tel"
+      value={phone}
+      autocomplete="tel"
+      required
+    />
+    <button class="primary">"Join the waiting list"</button>
+  </form>
+  <p class="muted">
+    "Already a member, or already waiting? Ask the secretary to put your email address on your card, and it will show here."
+  </p>
 }

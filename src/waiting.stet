@@ -1,0 +1,104 @@
+// The waiting list: joining it, leaving it, and where each person stands.
+import calls { Seen }
+import email { Email }
+import fields
+import time
+import server/backend { Staff, Tx, User }
+import ./access
+import ./club_time { day_of }
+import ./contacts { Details, write_card }
+import ./state { Card, Phone, State, Ticket }
+
+// Where one person stands. The first on the list has position 1.
+pub data Wait { position: Int, out_of: Int, applied_on: time.Date }
+
+// Returns none for someone who isn't waiting.
+pub fn wait_of(db: State, id: Str) -> Wait? {
+  line = db.waiting_line()
+  index = try line.find_where(((other, _)) => other == id)
+  Wait { position: index + 1, out_of: line.size, applied_on: line[index].1.applied_on }
+}
+
+pub data WaitingRow { key id: Text, position: Int, name: Text, phone: Text, applied_on: time.Date }
+pub WaitingRow is fields.Fields
+
+export query list(staff: Staff, db: State) -> List<WaitingRow> {
+  var rows = List<WaitingRow>()
+  for index, (id, ticket) in db.waiting_line() {
+    rows.push(WaitingRow {
+      id,
+      position: index + 1,
+      name: db.name_on(id),
+      phone: access.contact(db, User.of_staff(staff), id).phone,
+      applied_on: ticket.applied_on,
+    })
+  }
+
+  rows
+}
+
+// Puts the user at the end of the list, and makes them a card if they have none.
+export mutation apply(user: User, edit db: State, edit tx: Tx, phone: Phone) {
+  if not phone.bytes.any(c => c.is_digit()) {
+    fail calls.invalid("The secretary needs a number to ring.", field: "phone")
+  }
+
+  id = access.own_card_id(db, user) else add_own_card(edit db, edit tx)
+  access.set_phone(edit db, user, id, phone)
+  add_ticket(edit db, edit tx, id, day_of(tx.now))
+}
+
+fn add_own_card(edit db: State, edit tx: Tx) -> Text {
+  name = db.names.get(tx.user_id) else panic("an account is saved with its name")
+  account = tx.members.get(tx.user_id) else panic("the caller is signed in")
+  id = tx.new_id()
+  write_card(edit db, tx, id, Details { name, email: Email.read(account.name) })
+
+  // An account may have an address that a card can't hold, such as one with an ä in it.
+  db.cards.put(id, Card { name, account_id: tx.user_id })
+  id
+}
+
+// Makes a card for someone who applied by phone or on paper, and returns its id.
+export mutation add_applicant(
+  _staff: Staff,
+  edit db: State,
+  edit tx: Tx,
+  details: Details,
+  applied_on: time.Date,
+) -> Text {
+  if applied_on > day_of(tx.now) {
+    fail calls.invalid("That day hasn't come yet.", field: "applied_on")
+  }
+
+  id = tx.new_id()
+  write_card(edit db, tx, id, details)
+  add_ticket(edit db, edit tx, id, applied_on)
+  id
+}
+
+// Someone who comes back keeps their card, but starts at the end of the list.
+export mutation add_again(staff: Staff, edit db: State, edit tx: Tx, id: Text) {
+  _ = access.card(db, User.of_staff(staff), id)
+  add_ticket(edit db, edit tx, id, day_of(tx.now))
+}
+
+fn add_ticket(edit db: State, edit tx: Tx, id: Str, applied_on: time.Date) {
+  _ = db.open_season()
+  if db.held_peg(id) is not none { fail calls.invalid("A member can't join the waiting list.") }
+  if db.tickets.has(id) {
+    fail calls.invalid("This card is already on the waiting list.")
+  }
+
+  db.tickets.insert(id, Ticket { applied_on, serial: tx.new_id() })
+}
+
+// What someone stands to lose by leaving the list.
+pub data Stake { applied_on: time.Date }
+
+export mutation withdraw(user: User, edit db: State, id: Text, seen: Seen<Stake>) {
+  _ = access.card(db, user, id)
+  ticket = db.tickets.get(id) else fail calls.invalid("This card isn't on the waiting list.")
+  seen.check_unchanged(Stake { applied_on: ticket.applied_on })
+  db.tickets.remove(id)
+}
