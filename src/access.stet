@@ -6,6 +6,7 @@ import server/backend { User }
 import server/private_rows { Private }
 import ./roles { Role }
 import ./state { Card, Contact, Phone, State }
+import ./turns { Kind }
 
 pub fn is_secretary(user: User) -> Bool { user.role >= Role.secretary.rank() }
 
@@ -24,6 +25,19 @@ pub fn card(db: State, user: User, id: Str) -> Card {
   }
 
   fail calls.not_found("There's no such card.")
+}
+
+// An offer only reaches someone once the secretary has rung. Otherwise they could take a peg that's
+// empty because the book is still being copied in.
+pub fn knows_of_offer(db: State, user: User, id: Str, kind: Kind) -> Bool {
+  is_secretary(user) or db.last_call(id, kind) is not none
+}
+
+pub fn check_may_answer(db: State, user: User, id: Str, kind: Kind) {
+  _ = card(db, user, id)
+  if not knows_of_offer(db, user, id, kind) {
+    fail calls.forbidden("There's no offer waiting for your answer.")
+  }
 }
 
 // The note in it is blank for everyone but the secretary.

@@ -3,9 +3,9 @@ import server/access_test { Customer }
 import server/scenarios { TestClient, anonymous }
 import server/two_worlds
 import ./account { joined, signed_in }
-import ./cards
 import ./club { Club, day, details_for }
 import ./main { play }
+import ./offers { Offer }
 import ./people { invited }
 import ./renewals { Answer }
 import ./waiting { Stake }
@@ -42,7 +42,8 @@ test "only staff can tell what a member's email address is" with scenarios {
 const only_for_the_secretary = """
   /_calls/* except /_calls/account/* /_calls/reset/* /_calls/session /_calls/sign_out /_calls/live
   /_calls/seasons/current /_calls/cards/mine /_calls/cards/set_phone /_calls/renewals/choose
-  /_calls/waiting/apply /_calls/waiting/withdraw
+  /_calls/waiting/apply /_calls/waiting/withdraw /_calls/offers/accept /_calls/offers/decline
+  /_calls/offers/hand_back
   """
 
 const only_for_admins = """
@@ -83,8 +84,23 @@ fn set_up_users(name: Str) -> Customer {
 // Has someone make each call that's for those who are waiting.
 fn set_up_applicant(name: Str, admin: TestClient) -> TestClient {
   applicant = joined(name)
+
+  // The test adds applicants of its own after the first user, and the second has to be ahead of
+  // them.
+  applied_on = day(if name.contains(access_test.names[0]) { "1960-01-01" } else { "1950-01-01" })
+  id = admin.send(Server.waiting.add_applicant(details_for(name), applied_on))
+
+  offer = Offer { year: 2026, id, kind: :winter }
+  admin.send(Server.offers.record_call(Offer { ..offer, kind: :permanent }, :declined))
+  admin.send(Server.offers.record_call(offer, :no_answer))
+  applicant.send(Server.offers.decline(offer))
+  admin.send(Server.offers.undo_no(offer))
+  admin.send(Server.offers.record_call(offer, :thinking))
+  applicant.send(Server.offers.accept(offer))
+  applicant.send(Server.offers.hand_back(id, 2026))
+
+  applicant.send(Server.waiting.withdraw(id, Seen.of(Stake { applied_on })))
   applicant.send(Server.waiting.apply("040 1"))
-  id = applicant.send(Server.cards.mine())?.id else never
   applicant.send(Server.waiting.withdraw(id, Seen.of(Stake { applied_on: day("2027-03-01") })))
   admin.send(Server.waiting.add_again(id))
   applicant

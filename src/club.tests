@@ -6,9 +6,12 @@ import server/scenarios { TestClient }
 import ./account { signed_in }
 import ./cards { CardPage }
 import ./contacts { Details }
+import ./offers { Offer }
 import ./peg { Choice }
 import ./renewals { Answer }
 import ./seasons { Notice }
+import ./state { Outcome }
+import ./turns { Kind }
 import ./waiting
 
 pub fn day(text: Str) -> time.Date { time.Date.parse(text) else never }
@@ -58,3 +61,23 @@ pub fn Club.add_waiting(edit self, names: [Str], since: Str = "2024-10-01") {
 }
 
 pub fn Club.line(self) -> List<Text> { @secretary.send(Server.waiting.list()).map(row => row.name) }
+
+pub fn Club.offer(self, name: Str, kind: Kind, year: Int = 2026) -> Offer {
+  Offer { year, id: @id(name), kind }
+}
+
+pub fn Club.accept(self, name: Str, kind: Kind, year: Int = 2026) {
+  @secretary.send(Server.offers.accept(@offer(name, kind, year)))
+}
+
+pub fn Club.ring(self, name: Str, kind: Kind, outcome: Outcome) {
+  @secretary.send(Server.offers.record_call(@offer(name, kind), outcome))
+}
+
+// Aino is resting on peg 1, Eero hasn't answered for peg 2, and Pia, Olli and Sanna are waiting.
+pub fn club_with_a_resting_member() -> Club {
+  var club = Club(2, ["Aino", "Eero"])
+  club.add_waiting(["Pia", "Olli", "Sanna"])
+  club.choose("Aino", :rest)
+  club
+}

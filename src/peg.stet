@@ -26,3 +26,7 @@ pub fn Peg.choose(edit self, choice: Choice, now: Moment) -> Bool {
   self = Peg { ..self, choice, chosen_at: now }
   true
 }
+
+pub fn Peg.can_be_lent(self) -> Bool {
+  @holder is not none and @choice is :rest and @borrower is none
+}

@@ -9,7 +9,17 @@ pub State is saved_state.Stored {
 
   fn rules(before: State, after: State, edit tx: Tx) {
     // A new table won't compile until it's listed here, as a reminder to give it a rule.
-    State { names: _, season: _, cards: _, contacts: _, pegs: _, tickets: _ } = after
+    State {
+      names: _,
+      season: _,
+      cards: _,
+      contacts: _,
+      pegs: _,
+      tickets: _,
+      loans: _,
+      phone_calls: _,
+    } = after
+
     if tx.role < Role.secretary.rank() { guard_own_business(before, after, edit tx) }
 
     kept_holders = tx.keeps_rule(

@@ -11,6 +11,7 @@ import server/saved_state { Tx }
 import server/store
 import ./peg { Peg }
 import ./roles { Role }
+import ./turns { Candidate, FreePlaces, Kind }
 
 // A form shows the message that follows each `where`.
 pub type UserName = Text
@@ -62,6 +63,15 @@ pub PegIndexes is store.Indexes<PegKey, Peg> {
 // A position on the waiting list. `serial` puts those who applied on the same day in order.
 pub data Ticket { applied_on: time.Date, serial: Text }
 
+// A winter that someone has borrowed.
+pub data Loan { peg: Int }
+
+// How a call about an offer can end, other than with a yes.
+pub type Outcome = no_answer | thinking | declined | passed_over
+
+// The latest call to someone about one kind of place.
+pub data PhoneCall { outcome: Outcome, tries: Int, at: Moment }
+
 // `year` is the one that the season starts in.
 pub data Season { year: Int, is_first: Bool, reply_by: time.Date, message: Note }
 
@@ -71,7 +81,11 @@ pub type State {
   pub cards: store.Table<Text, Card, store.InMemory, CardIndexes> = store.Table(),
   pub contacts: store.Table<Text, Private<Contact>> = store.Table(),  // by card
   pub pegs: store.Table<PegKey, Peg, store.InMemory, PegIndexes> = store.Table(),
-  pub tickets: store.Table<Text, Ticket> = store.Table(),  // by card
+  pub tickets: store.Table<Text, Ticket> = store.Table(),     // by card
+  pub loans: store.Table<(Text, Int), Loan> = store.Table(),  // by card and year
+
+  // By year, card and the name of a kind of place.
+  pub phone_calls: store.Table<(Int, Text, Text), PhoneCall> = store.Table(),
 }
 
 pub State is store.Tables

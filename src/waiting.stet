@@ -7,7 +7,8 @@ import server/backend { Staff, Tx, User }
 import ./access
 import ./club_time { day_of }
 import ./contacts { Details, write_card }
-import ./state { Card, Phone, State, Ticket }
+import ./offers
+import ./state { Phone, State, Ticket }
 
 // Where one person stands. The first on the list has position 1.
 pub data Wait { position: Int, out_of: Int, applied_on: time.Date }
@@ -51,11 +52,10 @@ export mutation apply(user: User, edit db: State, edit tx: Tx, phone: Phone) {
 fn add_own_card(edit db: State, edit tx: Tx) -> Text {
   name = db.names.get(tx.user_id) else panic("an account is saved with its name")
   account = tx.members.get(tx.user_id) else panic("the caller is signed in")
+  address = Email.read(account.name)
+    else fail calls.invalid("A card can't hold your address. Ask the secretary to add you.")
   id = tx.new_id()
-  write_card(edit db, tx, id, Details { name, email: Email.read(account.name) })
-
-  // An account may have an address that a card can't hold, such as one with an ä in it.
-  db.cards.put(id, Card { name, account_id: tx.user_id })
+  write_card(edit db, tx, id, Details { name, email: address })
   id
 }
 
@@ -100,5 +100,6 @@ export mutation withdraw(user: User, edit db: State, id: Text, seen: Seen<Stake>
   _ = access.card(db, user, id)
   ticket = db.tickets.get(id) else fail calls.invalid("This card isn't on the waiting list.")
   seen.check_unchanged(Stake { applied_on: ticket.applied_on })
+  offers.end_loan(edit db, id)
   db.tickets.remove(id)
 }

@@ -1,0 +1,102 @@
+// Answering an offer of a place. The secretary records what people say on the phone, and someone
+// who has been rung can also answer on their own page.
+import calls
+import server/backend { Staff, Tx, User }
+import ./access
+import ./peg { Peg }
+import ./state { Loan, Outcome, PhoneCall, State }
+import ./turns { Kind }
+
+// An offer as it was shown. Each mutation checks that it still stands.
+pub data Offer { year: Int, id: Text, kind: Kind }
+
+export mutation accept(user: User, edit db: State, edit tx: Tx, offer: Offer) {
+  access.check_may_answer(db, user, offer.id, offer.kind)
+  check_stands(db, offer)
+  match offer.kind {
+    :permanent => give_peg(edit db, tx, offer.id)
+    :winter => lend_peg(edit db, offer.id)
+  }
+
+  db.phone_calls.remove((db.year(), offer.id, offer.kind.name))
+}
+
+fn give_peg(edit db: State, tx: Tx, id: Str) {
+  (key, _) = db.peg_to_give() else panic("an offer has a place")
+  end_loan(edit db, id)
+  db.pegs.put(key, Peg { holder: id, choice: :renew, chosen_at: tx.now })
+  db.tickets.remove(id)
+}
+
+fn lend_peg(edit db: State, id: Str) {
+  (key, peg) = db.peg_to_lend() else panic("an offer has a place")
+  db.pegs.put(key, Peg { ..peg, borrower: id, was_lent: true })
+  db.loans.insert((id, key.0), Loan { peg: key.1 })
+}
+
+export mutation decline(user: User, edit db: State, edit tx: Tx, offer: Offer) {
+  access.check_may_answer(db, user, offer.id, offer.kind)
+  note_call(edit db, tx, offer, :declined)
+}
+
+export mutation record_call(
+  staff: Staff,
+  edit db: State,
+  edit tx: Tx,
+  offer: Offer,
+  outcome: Outcome,
+) {
+  _ = access.card(db, User.of_staff(staff), offer.id)
+  note_call(edit db, tx, offer, outcome)
+}
+
+fn note_call(edit db: State, tx: Tx, offer: Offer, outcome: Outcome) {
+  check_stands(db, offer)
+  tries = (db.last_call(offer.id, offer.kind)?.tries else 0) + 1
+  db.phone_calls.put((db.year(), offer.id, offer.kind.name), PhoneCall {
+    outcome,
+    tries,
+    at: tx.now,
+  })
+}
+
+// Undoes a no, so that the person is in line again for any place that's still free.
+export mutation undo_no(staff: Staff, edit db: State, offer: Offer) {
+  _ = access.card(db, User.of_staff(staff), offer.id)
+  db.check_is_current(offer.year)
+  if not db.has_said_no(offer.id, offer.kind) {
+    fail calls.invalid("That has already been undone.")
+  }
+
+  db.phone_calls.remove((db.year(), offer.id, offer.kind.name))
+}
+
+export mutation hand_back(user: User, edit db: State, id: Text, year: Int) {
+  claim identical(db.tickets, old db.tickets)
+
+  _ = access.card(db, user, id)
+  db.check_is_current(year)
+  if db.borrowed_peg(id) is none { fail calls.invalid("That loan has already ended.") }
+  end_loan(edit db, id)
+}
+
+// Frees the peg that this card is borrowing, if there is one, for another borrower.
+pub fn end_loan(edit db: State, id: Str) {
+  (key, peg) = db.borrowed_peg(id) else return
+  db.pegs.put(key, Peg { ..peg, borrower: none })
+}
+
+fn check_stands(db: State, offer: Offer) {
+  db.check_is_current(offer.year)
+  if db.offers().get(offer.id) != offer.kind { fail calls.invalid(why_it_has_gone(db, offer)) }
+}
+
+fn why_it_has_gone(db: State, offer: Offer) -> Str {
+  is_answered = db.has_said_no(offer.id, offer.kind)
+    or db.held_peg(offer.id) is not none
+    or (offer.kind is :winter and db.loans.has((offer.id, offer.year)))
+  if is_answered { return "That offer has already been answered." }
+  if not db.tickets.has(offer.id) { return "This card is no longer on the waiting list." }
+  if db.offers().has(offer.id) { return "The offer is now for a different kind of place." }
+  "That place has just gone. Its member took it back, or it's now someone else's turn."
+}
