@@ -22,15 +22,15 @@ export mutation accept(user: User, edit db: State, edit tx: Tx, offer: Offer) {
 }
 
 fn give_peg(edit db: State, tx: Tx, id: Str) {
-  (key, _) = db.peg_to_give() else panic("an offer has a place")
+  (key, peg) = db.peg_to_give() else panic("an offer has a place")
   end_loan(edit db, id)
-  db.pegs.put(key, Peg { holder: id, choice: :renew, chosen_at: tx.now })
+  db.pegs.put(key, Peg { ..peg.given_to(id), choice: :renew, chosen_at: tx.now })
   db.tickets.remove(id)
 }
 
 fn lend_peg(edit db: State, id: Str) {
   (key, peg) = db.peg_to_lend() else panic("an offer has a place")
-  db.pegs.put(key, Peg { ..peg, borrower: id, was_lent: true })
+  db.pegs.put(key, peg.lent_to(id))
   db.loans.insert((id, key.0), Loan { peg: key.1 })
 }
 

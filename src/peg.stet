@@ -30,3 +30,15 @@ pub fn Peg.choose(edit self, choice: Choice, now: Moment) -> Bool {
 pub fn Peg.can_be_lent(self) -> Bool {
   @holder is not none and @choice is :rest and @borrower is none
 }
+
+pub fn Peg.given_to(self, id: Str) -> Peg {
+  require @can_be_given() and @holder != id
+
+  Peg { holder: id }
+}
+
+pub fn Peg.lent_to(self, id: Str) -> Peg {
+  require @can_be_lent()
+
+  Peg { ..self, borrower: id, was_lent: true }
+}

@@ -4,7 +4,7 @@ import fields
 import server/backend { Staff, Tx, User }
 import ./access
 import ./contacts { Details, write_card }
-import ./peg { Choice, Peg }
+import ./peg { Choice }
 import ./state { State }
 
 // A member's peg in one season. `borrower` is a name.
@@ -48,11 +48,11 @@ export mutation add_member(_staff: Staff, edit db: State, edit tx: Tx, details: 
     fail calls.invalid("After the book's first season, new members come from the waiting list.")
   }
 
-  (key, _) =
+  (key, peg) =
     db.peg_to_give() else fail calls.invalid("Every peg is taken. Add one to the hut first.")
   id = tx.new_id()
   write_card(edit db, tx, id, details)
-  db.pegs.put(key, Peg { holder: id })
+  db.pegs.put(key, peg.given_to(id))
   id
 }
 

@@ -30,6 +30,28 @@ pub State is saved_state.Stored {
 
     kept_order = tx.keeps_rule("people on the list never change places", order_stays(before, after))
     proved require kept_order
+
+    kept_lent = tx.keeps_rule(
+      "a lent peg can't be taken back that season",
+      lent_pegs_stay_lent(before, after),
+    )
+    proved require kept_lent
+
+    kept_resting = tx.keeps_rule(
+      "only a resting member's free peg is lent",
+      only_resting_pegs_are_lent(before, after),
+    )
+    proved require kept_resting
+
+    kept_positions =
+      tx.keeps_rule("borrowing changes nobody's position", borrowing_leaves_the_list(before, after))
+    proved require kept_positions
+
+    kept_past = tx.keeps_rule("the past is never rewritten", past_is_fixed(before, after))
+    proved require kept_past
+
+    tx.guard_rule("a place only goes to someone whose turn it is", places_go_in_turn(before, after))
+    tx.guard_rule("each borrowed winter is counted", loans_are_counted(before, after))
   }
 }
 
@@ -42,6 +64,54 @@ fn holders_stay(before: State, after: State) -> Bool {
 
 fn order_stays(before: State, after: State) -> Bool {
   after.tickets.all_changes(before.tickets, (_, was, ticket) => was is none or ticket is none)
+}
+
+fn lent_pegs_stay_lent(before: State, after: State) -> Bool {
+  after.pegs.all_changes(before.pegs, (_, old_peg, new_peg) => {
+    (some(was), some(peg)) = (old_peg, new_peg) else return true
+    not was.was_lent or peg.holder != was.holder or (peg.was_lent and peg.choice is :rest | :leave)
+  })
+}
+
+// Returns the card that this change lends a peg to, if it does.
+fn new_borrower(was: Peg?, peg: Peg?) -> Text? {
+  if peg?.borrower == was?.borrower { none } else { peg?.borrower }
+}
+
+fn only_resting_pegs_are_lent(before: State, after: State) -> Bool {
+  after.pegs.all_changes(before.pegs, (_, was, peg) => {
+    new_borrower(was, peg) is none or (was?.choice == :rest and was?.borrower is none)
+  })
+}
+
+fn borrowing_leaves_the_list(before: State, after: State) -> Bool {
+  after.pegs.all_changes(before.pegs, (_, was, peg) => new_borrower(was, peg) is none)
+    or after.tickets.all_changes(before.tickets, (_, _, _) => false)
+}
+
+fn past_is_fixed(before: State, after: State) -> Bool {
+  after.pegs.all_changes(before.pegs, (key, was, _) => was is none or key.0 == before.year())
+    and after.loans.all_old_rows(before.loans, _ => false)
+}
+
+fn places_go_in_turn(before: State, after: State) -> Bool {
+  after.pegs.all_changes(before.pegs, (key, was, peg) => {
+    if new_borrower(was, peg) is some(borrower) and before.offers().get(borrower) != :winter {
+      return false
+    }
+
+    holder = peg?.holder else return true
+    had_it_already = before.pegs.get((before.year(), key.1))?.holder == holder
+    is_copied_in = before.season?.is_first == true and not before.cards.has(holder)
+    had_it_already or is_copied_in or before.offers().get(holder) == :permanent
+  })
+}
+
+fn loans_are_counted(before: State, after: State) -> Bool {
+  after.pegs.all_changes(before.pegs, (key, was, peg) => {
+    borrower = new_borrower(was, peg) else return true
+    after.loans.has((borrower, key.0))
+  })
 }
 
 // ## What only the secretary may do for someone else
@@ -68,6 +138,17 @@ fn guard_own_business(before: State, after: State, edit tx: Tx) {
 
   own_ticket = after.tickets.all_changes(before.tickets, (id, _, _) => after.is_callers(id, tx))
   tx.guard_rule("only the secretary can put someone else on the list or take them off", own_ticket)
+
+  own_answer =
+    after.phone_calls.all_changes(before.phone_calls, (key, _, _) => after.is_callers(key.1, tx))
+  own_loan = after.pegs.all_changes(before.pegs, (_, was, peg) => {
+    was?.borrower == peg?.borrower or after.is_callers(was?.borrower else peg?.borrower else "", tx)
+  })
+
+  tx.guard_rule(
+    "only the secretary can answer an offer or end a loan for someone else",
+    own_answer and own_loan,
+  )
 }
 
 fn State.is_callers(self, card_id: Str, tx: Tx) -> Bool {

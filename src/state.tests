@@ -1,20 +1,31 @@
 // These tests break each rule in rules.stet on purpose. The mutations never do, so nothing else
 // would notice if a rule were weakened or removed.
 
-// Aino is resting on peg 1, and Eero is leaving peg 2. Pia and then Olli are waiting.
-// Each account's id is the same as its card's.
+// Aino is resting on peg 1, Eero is leaving peg 2, and Ilta has lent peg 3 to Timo. Pia is due the
+// permanent place, and Olli the winter. Each account's id is the same as its card's.
 fn sample_book() -> State {
   reply_by = time.date(Moment.epoch())
   var book = State { season: Season { year: 2026, is_first: false, reply_by, message: "" } }
-  for id in ["aino", "eero", "pia", "olli"] {
+  for id in ["aino", "eero", "ilta", "pia", "olli", "timo"] {
     book.cards.insert(id, Card { name: "Someone", account_id: id })
   }
 
+  book.pegs.insert((2025, 1), Peg {})
   book.pegs.insert((2026, 1), Peg { holder: "aino", choice: :rest })
   book.pegs.insert((2026, 2), Peg { holder: "eero", choice: :leave })
   book.tickets.insert("pia", Ticket { applied_on: reply_by, serial: "1" })
   book.tickets.insert("olli", Ticket { applied_on: reply_by, serial: "2" })
+  book.tickets.insert("timo", Ticket { applied_on: reply_by, serial: "3" })
+  book.pegs.insert((2026, 3), Peg { holder: "ilta", choice: :rest })
+  force_loan(edit book, 3, "timo")
   book
+}
+
+// Lends a peg without any of the mutations' checks.
+fn force_loan(edit book: State, number: Int, borrower: Str) {
+  peg = book.pegs.get((2026, number)) else never
+  book.pegs.put((2026, number), Peg { ..peg, borrower, was_lent: true })
+  book.loans.put((borrower, 2026), Loan { peg: number })
 }
 
 // Returns the name of the first rule that this edit breaks, or "".
@@ -61,4 +72,56 @@ test "people on the list never change places" {
 test "only the secretary can take someone else off the list" {
   expect broken_by(each("pia", "secretary"), book => book.tickets.remove("pia")) == ""
   expect broken_by("olli", book => book.tickets.remove("pia")).contains("take them off")
+}
+
+test "a lent peg can't be taken back that season" {
+  taken_back = Peg { holder: "ilta", choice: each(:renew, :rest) }
+  expect broken_by("secretary", book => book.pegs.put((2026, 3), taken_back)).contains("taken back")
+}
+
+test "only a resting member's free peg is lent" {
+  expect broken_by("secretary", book => force_loan(edit book, each(2, 3), "olli"))
+    .contains("free peg")
+}
+
+test "borrowing changes nobody's position" {
+  broken = broken_by("secretary", book => {
+    force_loan(edit book, 1, "olli")
+    book.tickets.remove(each("olli", "pia"))
+  })
+
+  expect broken.contains("nobody's position")
+}
+
+test "the past is never rewritten" {
+  expect broken_by("secretary", book => book.loans.remove(("timo", 2026))).contains("rewritten")
+  expect broken_by("secretary", book => book.pegs.remove((2025, 1))).contains("rewritten")
+}
+
+test "a place only goes to someone whose turn it is" {
+  expect broken_by("secretary", book => force_loan(edit book, 1, "pia")).contains("whose turn")
+  expect broken_by("secretary", book => book.pegs.put((2026, 2), Peg { holder: "pia" })) == ""
+  key = (2026, each(2, 4))
+  expect broken_by("secretary", book => book.pegs.put(key, Peg { holder: "olli" }))
+    .contains("whose turn")
+}
+
+test "each borrowed winter is counted" {
+  broken = broken_by("secretary", book => {
+    force_loan(edit book, 1, "olli")
+    book.loans.remove(("olli", 2026))
+  })
+
+  expect broken.contains("is counted")
+}
+
+test "only the secretary can answer an offer or end a loan for someone else" {
+  expect broken_by(each("olli", "secretary"), book => force_loan(edit book, 1, "olli")) == ""
+  expect broken_by("aino", book => force_loan(edit book, 1, "olli")).contains("answer an offer")
+  ended = Peg { holder: "ilta", choice: :rest, was_lent: true }
+  expect broken_by("timo", book => book.pegs.put((2026, 3), ended)) == ""
+  expect broken_by("ilta", book => book.pegs.put((2026, 3), ended)).contains("end a loan")
+  no = PhoneCall { outcome: :declined, tries: 1, at: Moment.epoch() }
+  expect broken_by("olli", book => book.phone_calls.put((2026, "pia", "permanent"), no))
+    .contains("answer an offer")
 }

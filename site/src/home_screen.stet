@@ -23,7 +23,7 @@ view HomeScreen() at "/" in Shell {
       <h2>"Your place in the line"</h2>
       <WaitPanel id={card.id} wait={wait}/>
     } else {
-      <Application phone={@card?.details.phone else ""}/>
+      <Application/>
     }
   } else {
     <h1>"The book hasn't been started yet"</h1>
@@ -43,20 +43,13 @@ view Question(place: Place, reply_by: time.Date, today: time.Date) {
   }
 }
 
-view Application(phone: Str) {
+view Application() {
   <h2>"Would you like to swim with us?"</h2>
   <p>
     "The hut is small, so there's a line for its pegs. While you wait, you may be offered a winter on the peg of a member who is resting."
   </p>
   <form class="card short-form" on.submit={await Server.waiting.apply(form)}>
-    <Field
-      label="Your phone number"
-      name="phone"
-      type="tel"
-      value={phone}
-      autocomplete="tel"
-      required
-    />
+    <Field label="Your phone number" name="phone" type="tel" autocomplete="tel" required/>
     <button class="primary">"Join the waiting list"</button>
   </form>
   <p class="muted">
