@@ -15,4 +15,8 @@ fieldset[name=code] { display: contents }
 /* Each thing that can happen to a peg has one color, wherever it's shown. */
 .tint-renew { --tint: light-dark(#1d5c8a, #7db9e6) }
 .tint-rest { --tint: light-dark(#6a55a8, #b9a8f0) }
-.tint-leave { --tint: light-dark(#1f7355, #6fd0a8) }
+.tint-leave, .tint-permanent { --tint: light-dark(#1f7355, #6fd0a8) }
+.tint-winter { --tint: light-dark(#b4451f, #f5a07a) }
+.edged { border-top: 4px solid var(--tint) }
+
+.phone { white-space: nowrap; font-variant-numeric: tabular-nums }

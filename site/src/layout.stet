@@ -40,6 +40,7 @@ pub view Shell(children: view()) in Layout {
       <nav aria-label="Main">
         <NavLink to=""><Icon name={icons.waves}/>"My winter"</NavLink>
         if @is_staff {
+          <NavLink to="calls"><Icon name={icons.phone}/>"Calls"</NavLink>
           <NavLink to="season"><Icon name={icons.calendar}/>"Season"</NavLink>
         }
       </nav>

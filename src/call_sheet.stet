@@ -1,0 +1,68 @@
+// The secretary's list of whom to ring.
+import time
+import server/backend { Staff, User }
+import ./access
+import ./offers { Offer }
+import ./state { Outcome, State }
+import ./turns { FreePlaces, Kind }
+
+pub data LastCall { outcome: Outcome, tries: Int, at: Moment }
+
+pub data Call {
+  offer: Offer,
+  name: Text,
+  phone: Text,
+  note: Text,
+  position: Int,
+  applied_on: time.Date,
+  winters_borrowed: Int,
+  last: LastCall?,
+}
+
+pub data SilentMember { key id: Text, name: Text, phone: Text, peg: Int }
+
+pub data CallSheet {
+  free: FreePlaces,
+  due: List<Call> = [],
+  said_no: List<Call> = [],
+  silent: List<SilentMember>,
+}
+
+export query current(staff: Staff, db: State) -> CallSheet {
+  (user, offered) = (User.of_staff(staff), db.offers())
+  var sheet = CallSheet { free: db.free_places(), silent: silent_members(db, user) }
+  for index, (id, ticket) in db.waiting_line() {
+    contact = access.contact(db, user, id)
+    for kind in Kind.all {
+      call = Call {
+        offer: Offer { year: db.year(), id, kind },
+        name: db.name_on(id),
+        phone: contact.phone,
+        note: contact.note,
+        position: index + 1,
+        applied_on: ticket.applied_on,
+        winters_borrowed: db.winters_borrowed(id),
+        last: db.last_call(id, kind)
+          .map(it => LastCall { outcome: it.outcome, tries: it.tries, at: it.at }),
+      }
+
+      if offered.get(id) == kind { sheet.due.push(call) }
+      if db.has_said_no(id, kind) { sheet.said_no.push(call) }
+    }
+  }
+
+  sheet
+}
+
+fn silent_members(db: State, user: User) -> List<SilentMember> {
+  db.current_pegs().filter_map(((key, peg)) => {
+    id = try peg.holder
+    if peg.choice is not :undecided { return none }
+    some(SilentMember {
+      id,
+      name: db.name_on(id),
+      phone: access.contact(db, user, id).phone,
+      peg: key.1,
+    })
+  })
+}
