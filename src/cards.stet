@@ -24,7 +24,7 @@ fn page_of(db: State, user: User, id: Str) -> CardPage {
     details: details_of(card, access.contact(db, user, id)),
     has_account: card.account_id is not none,
     place: renewals.place_of(db, id),
-    wait: waiting.wait_of(db, id),
+    wait: waiting.wait_of(db, user, id),
   }
 }
 

@@ -7,17 +7,46 @@ import server/backend { Staff, Tx, User }
 import ./access
 import ./club_time { day_of }
 import ./contacts { Details, write_card }
-import ./offers
+import ./offers { Offer }
 import ./state { Phone, State, Ticket }
 
+// `lender` is a name.
+pub data BorrowedPeg { year: Int, peg: Int, lender: Text }
+
 // Where one person stands. The first on the list has position 1.
-pub data Wait { position: Int, out_of: Int, applied_on: time.Date }
+pub data Wait {
+  position: Int,
+  out_of: Int,
+  applied_on: time.Date,
+  winters_borrowed: Int,
+  borrowed: BorrowedPeg?,
+  offer: Offer?,
+}
 
 // Returns none for someone who isn't waiting.
-pub fn wait_of(db: State, id: Str) -> Wait? {
+pub fn wait_of(db: State, user: User, id: Str) -> Wait? {
   line = db.waiting_line()
   index = try line.find_where(((other, _)) => other == id)
-  Wait { position: index + 1, out_of: line.size, applied_on: line[index].1.applied_on }
+  Wait {
+    position: index + 1,
+    out_of: line.size,
+    applied_on: line[index].1.applied_on,
+    winters_borrowed: db.winters_borrowed(id),
+    borrowed: borrowed_by(db, id),
+    offer: offer_to(db, user, id),
+  }
+}
+
+fn borrowed_by(db: State, id: Str) -> BorrowedPeg? {
+  (key, peg) = try db.borrowed_peg(id)
+  BorrowedPeg { year: key.0, peg: key.1, lender: db.name_on(try peg.holder) }
+}
+
+fn offer_to(db: State, user: User, id: Str) -> Offer? {
+  offered = db.offers()
+  kind = try offered.get(id)
+  if not access.knows_of_offer(db, user, id, kind) { return none }
+  Offer { year: db.year(), id, kind }
 }
 
 pub data WaitingRow { key id: Text, position: Int, name: Text, phone: Text, applied_on: time.Date }
@@ -94,12 +123,13 @@ fn add_ticket(edit db: State, edit tx: Tx, id: Str, applied_on: time.Date) {
 }
 
 // What someone stands to lose by leaving the list.
-pub data Stake { applied_on: time.Date }
+pub data Stake { applied_on: time.Date, is_borrowing: Bool = false }
 
 export mutation withdraw(user: User, edit db: State, id: Text, seen: Seen<Stake>) {
   _ = access.card(db, user, id)
   ticket = db.tickets.get(id) else fail calls.invalid("This card isn't on the waiting list.")
-  seen.check_unchanged(Stake { applied_on: ticket.applied_on })
+  is_borrowing = db.borrowed_peg(id) is not none
+  seen.check_unchanged(Stake { applied_on: ticket.applied_on, is_borrowing })
   offers.end_loan(edit db, id)
   db.tickets.remove(id)
 }

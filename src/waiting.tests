@@ -1,7 +1,7 @@
 import test_tabs { css }
-import server/scenarios
+import server/scenarios { becomes_true }
 import ./account { joined }
-import ./club { Club, day }
+import ./club { Club, club_with_a_resting_member, day }
 import ./main { play }
 
 with scenarios
@@ -54,5 +54,51 @@ test "someone who comes back starts at the end, and nobody is listed twice or as
     pia.send(Server.waiting.apply("040 1"))
     expect pia.send(leaving) fails e and e.code == "changed_elsewhere"
     expect club.line() == ["Olli", "Pia"]
+  })
+}
+
+test "someone who has been rung accepts on their own page, and the member sees it" with test_tabs {
+  play(() => {
+    club = club_with_a_resting_member()
+    (pia, aino) = (joined("pia").open_tab("/"), joined("aino").open_tab("/"))
+    expect not pia.is_visible("Accept")
+    club.ring("Pia", :winter, :no_answer)
+    expect becomes_true(15s, () => pia.is_visible("An offer: a winter on loan"))
+    pia.click("Accept")
+    pia.click("Take the peg")
+    expect pia.is_visible("Peg 1, on loan from Aino")
+    expect pia.texts(css(".stats dd")) == ["No. 1 of 3", "Oct 1, 2024", "1"]
+    expect becomes_true(15s, () => aino.is_disabled("Renew"))
+    expect aino.is_visible("Pia has peg 1 for this winter. It comes back in 2027–28.")
+
+    pia.click("Hand the winter back")
+    pia.click("Hand it back")
+    expect not pia.is_visible("Peg 1, on loan from Aino")
+    expect pia.texts(css(".stats dd")) == ["No. 1 of 3", "Oct 1, 2024", "1"]
+  })
+}
+
+test "someone turns an offer down on their own page, and keeps their position" with test_tabs {
+  play(() => {
+    club = club_with_a_resting_member()
+    club.ring("Pia", :winter, :thinking)
+    pia = joined("pia").open_tab("/")
+    pia.click("Not this season")
+    pia.click("Turn it down")
+    expect pia.is_visible("No. 1 of 3") and not pia.is_visible("Accept")
+    expect club.card("Olli").wait?.offer?.kind == :winter
+  })
+}
+
+test "leaving the list hands a winter back, but not from a screen that didn't show it" {
+  play(() => {
+    (club, pia) = (club_with_a_resting_member(), joined("pia"))
+    club.accept("Pia", :winter)
+    var stake = Stake { applied_on: day("2024-10-01") }
+    expect pia.send(Server.waiting.withdraw(club.id("Pia"), Seen.of(stake))) fails e
+      and e.code == "changed_elsewhere"
+    stake.is_borrowing = true
+    pia.send(Server.waiting.withdraw(club.id("Pia"), Seen.of(stake)))
+    club.accept("Olli", :winter)
   })
 }

@@ -20,7 +20,6 @@ view HomeScreen() at "/" in Shell {
       <Question place={place} reply_by={season.notice.reply_by} today={@calendar.today}/>
       <PlacePanel id={card.id} place={place}/>
     } else if @card is some(card) and card.wait is some(wait) {
-      <h2>"Your place in the line"</h2>
       <WaitPanel id={card.id} wait={wait}/>
     } else {
       <Application/>
