@@ -81,3 +81,7 @@ pub fn club_with_a_resting_member() -> Club {
   club.choose("Aino", :rest)
   club
 }
+
+pub fn Club.open_next_season(self) {
+  @secretary.send(Server.seasons.open_next(2027, notice_for("2027-09-15")))
+}

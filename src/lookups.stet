@@ -20,12 +20,20 @@ pub fn State.name_on(self, card_id: Str) -> Text {
 
 pub fn State.current_pegs(self) -> List<(PegKey, Peg)> { @pegs.all().under(@year()).to_list() }
 
+spec fn State.is_current_peg(self, key: PegKey, peg: Peg) -> Bool {
+  key.0 == @year() and @pegs.row(key) == peg
+}
+
 pub fn State.held_peg(self, card_id: Str) -> (PegKey, Peg)? {
+  claim if result is some((key, peg)) { @is_current_peg(key, peg) }
+
   @pegs.find(it => it.holder, (@year(), card_id))
 }
 
 // An empty peg goes before a leaver's, so that they can change their mind for as long as possible.
 pub fn State.peg_to_give(self) -> (PegKey, Peg)? {
+  claim if result is some((key, peg)) { @is_current_peg(key, peg) }
+
   @current_pegs().filter(((_, peg)) => peg.can_be_given()).min_by(((_, peg)) => peg.chosen_at)
 }
 
@@ -38,6 +46,8 @@ pub fn State.waiting_line(self) -> List<(Text, Ticket)> {
 }
 
 pub fn State.borrowed_peg(self, card_id: Str) -> (PegKey, Peg)? {
+  claim if result is some((key, peg)) { @is_current_peg(key, peg) }
+
   @pegs.find(it => it.borrower, (@year(), card_id))
 }
 
@@ -48,6 +58,8 @@ pub fn State.winters_borrowed(self, card_id: Str) -> Int { @loans.count_under(ca
 
 // The peg that has been resting longest.
 pub fn State.peg_to_lend(self) -> (PegKey, Peg)? {
+  claim if result is some((key, peg)) { @is_current_peg(key, peg) }
+
   @current_pegs().filter(((_, peg)) => peg.can_be_lent()).min_by(((_, peg)) => peg.chosen_at)
 }
 

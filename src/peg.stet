@@ -42,3 +42,11 @@ pub fn Peg.lent_to(self, id: Str) -> Peg {
 
   Peg { ..self, borrower: id, was_lent: true }
 }
+
+// Everyone but a leaver starts the next season with their own peg, and no loan carries over.
+pub fn Peg.next_season(self) -> Peg {
+  claim result.holder == (if @choice is :leave { none } else { @holder })
+  claim result.borrower is none and not result.was_lent and result.choice is :undecided
+
+  if @choice is :leave { Peg {} } else { Peg { holder: @holder } }
+}

@@ -50,6 +50,7 @@ pub State is saved_state.Stored {
     kept_past = tx.keeps_rule("the past is never rewritten", past_is_fixed(before, after))
     proved require kept_past
 
+    tx.guard_rule("a new season keeps every member's peg", members_carry_over(before, after))
     tx.guard_rule("a place only goes to someone whose turn it is", places_go_in_turn(before, after))
     tx.guard_rule("each borrowed winter is counted", loans_are_counted(before, after))
   }
@@ -59,6 +60,12 @@ fn holders_stay(before: State, after: State) -> Bool {
   after.pegs.all_changes(before.pegs, (_, old_peg, new_peg) => {
     was = old_peg else return true
     was.holder is none or was.choice is :leave or new_peg?.holder == was.holder
+  })
+}
+
+fn members_carry_over(before: State, after: State) -> Bool {
+  after.year() == before.year() or before.current_pegs().all(((key, was)) => {
+    was.choice is :leave or after.pegs.get((after.year(), key.1))?.holder == was.holder
   })
 }
 

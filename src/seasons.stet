@@ -1,5 +1,5 @@
 // Opening seasons, and what the secretary announces about them.
-import calls
+import calls { Edit }
 import time
 import server/backend { Now, Staff, Tx, User }
 import ../share/winters { winter_name }
@@ -48,6 +48,34 @@ export mutation open_first(
   check_reply_date(notice, today)
   for number in 1..=peg_count { db.pegs.insert((year, number), Peg {}) }
   db.season = Season { year, is_first: true, reply_by: notice.reply_by, message: notice.message }
+}
+
+// Ends the current season, and asks every member to choose again. `year` is the new season's.
+export mutation open_next(_staff: Staff, edit db: State, edit tx: Tx, year: Int, notice: Notice) {
+  if year != db.open_season().year + 1 {
+    fail calls.invalid("The book is now open at {winter_name(db.year())}.")
+  }
+
+  today = day_of(tx.now)
+  check_year(year, today)
+  check_reply_date(notice, today)
+  for (key, peg) in db.current_pegs() { db.pegs.insert((year, key.1), peg.next_season()) }
+  db.season = Season { year, is_first: false, reply_by: notice.reply_by, message: notice.message }
+}
+
+export mutation update_notice(
+  _staff: Staff,
+  edit db: State,
+  edit tx: Tx,
+  year: Int,
+  change: Edit<Notice>,
+) -> Notice {
+  db.check_is_current(year)
+  season = db.open_season()
+  notice = change.over(notice_of(season))
+  if notice.reply_by != season.reply_by { check_reply_date(notice, day_of(tx.now)) }
+  db.season = Season { ..season, reply_by: notice.reply_by, message: notice.message }
+  notice
 }
 
 fn check_year(year: Int, today: time.Date) {

@@ -1,8 +1,9 @@
 import test_tabs
-import server/scenarios
+import server/scenarios { wait }
 import ./account { joined, signed_in }
-import ./club { notice_for }
+import ./club { Club, club_with_a_resting_member, details_for, notice_for }
 import ./main { play }
+import ./renewals
 
 with scenarios
 
@@ -30,5 +31,73 @@ test "the book is started once, and only in this winter or the next" {
     admin.send(Server.seasons.open_first(2027, 4, notice))
     expect admin.send(Server.seasons.open_first(2026, 4, notice)) fails e
       and e.message == "The book has already been started."
+  })
+}
+
+test "next season the lender has their peg back, and a first-timer borrows first" with test_tabs {
+  play(() => {
+    club = club_with_a_resting_member()
+    club.accept("Pia", :winter)
+    tab = club.secretary.open_tab("/season")
+    tab.type("Members reply by", "2027-09-15")
+    tab.click("Open 2027–28")
+    tab.click("Open the new season")
+    expect tab.is_visible("The winter of 2028–29 can be opened in 2028.")
+    expect tab.value("Reply date") == "2027-09-15"
+
+    place = club.card("Aino").place else never
+    expect place.peg == 1 and place.choice is :undecided and not place.was_lent
+    expect club.card("Eero").place?.peg == 2 and club.line() == ["Pia", "Olli", "Sanna"]
+    club.choose("Aino", :rest)
+    expect club.card("Pia").wait?.offer is none and club.card("Olli").wait?.offer?.kind == :winter
+    club.choose("Eero", :leave)
+    expect club.card("Pia").wait?.offer?.kind == :permanent
+  })
+}
+
+test "a no lasts one season, and a leaver's lent peg is a permanent place in the next" {
+  play(() => {
+    club = club_with_a_resting_member()
+    club.ring("Pia", :winter, :declined)
+    club.ring("Olli", :winter, :declined)
+    club.accept("Sanna", :winter)
+    club.choose("Aino", :leave)
+    club.open_next_season()
+    expect club.card("Aino").place is none
+    club.accept("Pia", :permanent, year: 2027)
+    club.choose("Eero", :rest)
+    club.accept("Olli", :winter, year: 2027)
+  })
+}
+
+test "last season's screens can't act on this one, and nobody else is copied in" {
+  play(() => {
+    club = club_with_a_resting_member()
+    leaving = club.choosing("Eero", :leave)
+    club.open_next_season()
+    club.choose("Aino", :rest)
+    expect club.secretary.send(leaving) fails e and e.code == "changed_elsewhere"
+    expect club.accept("Pia", :winter) fails e and e.message.starts_with("A new season")
+    expect club.open_next_season() fails e and e.message == "The book is now open at 2027–28."
+    expect club.secretary.send(Server.seasons.open_next(2028, notice_for("2028-09-15"))) fails e
+      and e.message.ends_with("until 2028.")
+    club.choose("Eero", :leave)
+    expect club.secretary.send(Server.renewals.add_member(details_for("Mal"))) fails e
+      and e.message.ends_with("come from the waiting list.")
+  })
+}
+
+test "the message can be changed after the reply date has passed" with test_tabs {
+  play(() => {
+    club = Club(1, [])
+    wait(72h)
+    tab = club.secretary.open_tab("/season")
+    tab.type("Message", "The fee is 60 euros.")
+    tab.click("Save the notice")
+    expect club.secretary.send(Server.seasons.current()).season?.notice.message
+      == "The fee is 60 euros."
+    tab.type("Reply date", "2027-03-03")
+    tab.click("Save the notice")
+    expect tab.is_visible("That day has already passed.")
   })
 }

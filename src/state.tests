@@ -125,3 +125,14 @@ test "only the secretary can answer an offer or end a loan for someone else" {
   expect broken_by("olli", book => book.phone_calls.put((2026, "pia", "permanent"), no))
     .contains("answer an offer")
 }
+
+test "a new season keeps every member's peg" {
+  keeps_the_lender = each(false, true)
+  broken = broken_by("secretary", book => {
+    if edit book.season is some(season) { season.year = 2027 }
+    book.pegs.put((2027, 1), Peg { holder: "aino" })
+    book.pegs.put((2027, 3), Peg { holder: if keeps_the_lender { "ilta" } else { "timo" } })
+  })
+
+  expect broken == if keeps_the_lender { "" } else { "a new season keeps every member's peg" }
+}

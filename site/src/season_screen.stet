@@ -1,6 +1,10 @@
 // Where the secretary starts the book and looks after its seasons.
+import editing { Draft }
+import router
+import widgets/dialog
+import widgets/toasts
 import ../../share/winters { winter_name }
-import ../../src/seasons
+import ../../src/seasons { CurrentSeason, Notice }
 import ./layout { Field, Shell }
 
 view SeasonScreen() at "/season" in Shell {
@@ -9,6 +13,10 @@ view SeasonScreen() at "/season" in Shell {
   <title>"Season"</title>
   if @calendar.season is some(season) {
     <h1>"Winter {winter_name(season.year)}"</h1>
+    <div class="columns">
+      <NoticeForm season={season} key={season.year}/>
+      <NextSeasonForm year={season.year + 1} this_year={@calendar.today.year}/>
+    </div>
   } else {
     <FirstSeasonForm this_year={@calendar.today.year}/>
   }
@@ -21,7 +29,13 @@ view FirstSeasonForm(this_year: Int) {
       "Each place in the club is a peg in the hut. Next, you'll copy in the members and the waiting list."
     </p>
   </hgroup>
-  <form class="card short-form" on.submit={await Server.seasons.open_first(form)}>
+  <form
+    class="card short-form"
+    on.submit={
+      await Server.seasons.open_first(form)
+      router.push("/book")
+    }
+  >
     <label>
       "First winter"
       <select name="year">
@@ -34,6 +48,50 @@ view FirstSeasonForm(this_year: Int) {
     <NewNoticeFields/>
     <button class="primary">"Start the book"</button>
   </form>
+}
+
+view NoticeForm(season: CurrentSeason) {
+  var draft = Draft.of(season.notice)
+
+  <form
+    class="card"
+    edits={edit @draft}
+    key={season.year}
+    on.submit={
+      await Server.seasons.update_notice(season.year, form)
+      toasts.show("The notice has been saved.", kind: :success)
+    }
+  >
+    <hgroup>
+      <h2>"This winter's notice"</h2><p>"Everyone with an account sees it on their own page."</p>
+    </hgroup>
+    <Field label="Reply date" type="date" value={edit @draft.reply_by} required/>
+    <label>"Message" <textarea value={edit @draft.message}></textarea></label>
+    <footer><button>"Save the notice"</button></footer>
+  </form>
+}
+
+view NextSeasonForm(year: Int, this_year: Int) {
+  <form class="card" on.submit={await open_next(year, form)}>
+    <hgroup>
+      <h2>"Next winter"</h2><p>"Every loan ends, and every member is asked to choose again."</p>
+    </hgroup>
+    if year > this_year {
+      <p class="empty">"The winter of {winter_name(year)} can be opened in {year}."</p>
+    } else {
+      <NewNoticeFields/>
+      <footer><button class="primary">"Open {winter_name(year)}"</button></footer>
+    }
+  </form>
+}
+
+fn open_next(year: Int, take notice: Notice) {
+  is_sure = await dialog.confirm(
+    "Is the winter of {winter_name(year - 1)} over?",
+    detail: "Its loans end now, and its pages can't be changed afterward.",
+    accept: "Open the new season",
+  )
+  if is_sure { await Server.seasons.open_next(year, notice) }
 }
 
 view NewNoticeFields() {
