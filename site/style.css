@@ -17,6 +17,8 @@ fieldset[name=code] { display: contents }
 .tint-rest { --tint: light-dark(#6a55a8, #b9a8f0) }
 .tint-leave, .tint-permanent { --tint: light-dark(#1f7355, #6fd0a8) }
 .tint-winter { --tint: light-dark(#b4451f, #f5a07a) }
+.tint-undecided { --tint: light-dark(#566471, #9aa8b5) }
+.tinted { color: var(--tint); background: color-mix(in oklab, var(--tint) 12%, transparent) }
 .edged { border-top: 4px solid var(--tint) }
 
 .phone { white-space: nowrap; font-variant-numeric: tabular-nums }

@@ -1,5 +1,6 @@
 // One person's card, as they or the secretary see it.
 import calls { Edit }
+import fields
 import server/backend { Staff, Tx, User }
 import ./access
 import ./contacts { Details, details_of, write_card }
@@ -26,6 +27,19 @@ fn page_of(db: State, user: User, id: Str) -> CardPage {
     place: renewals.place_of(db, id),
     wait: waiting.wait_of(db, user, id),
   }
+}
+
+pub data FormerRow { key id: Text, name: Text, phone: Text }
+pub FormerRow is fields.Fields
+
+// The people who are neither members nor waiting.
+export query former(staff: Staff, db: State) -> List<FormerRow> {
+  ids = db.cards.all().keys().filter(id => db.held_peg(id) is none and not db.tickets.has(id))
+  ids.map(id => FormerRow {
+    id,
+    name: db.name_on(id),
+    phone: access.contact(db, User.of_staff(staff), id).phone,
+  })
 }
 
 export mutation update(

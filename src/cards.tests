@@ -1,7 +1,8 @@
 import email { Email }
+import test_tabs { BrowserTab, css }
 import server/scenarios
 import ./account { joined }
-import ./club { Club, details_for }
+import ./club { Club, club_with_a_resting_member, details_for }
 import ./main { play }
 import ./people { invited }
 
@@ -55,5 +56,55 @@ test "a full hut takes no more members" {
     club = Club(1, ["Aino"])
     expect club.secretary.send(Server.renewals.add_member(details_for("Eero"))) fails e
       and e.message == "Every peg is taken. Add one to the hut first."
+  })
+}
+
+// ## Through the page
+
+fn rows_of(tab: BrowserTab) -> List<Text> {
+  (cells, row_count) = (tab.texts(css("tbody tr > *")), tab.count(css("tbody tr")))
+  var rows = List<Text>()
+  for row in cells.chunks(cells.size / row_count) { rows.push(row.join("|")) }
+  rows
+}
+
+test "the secretary copies in members and applicants" with test_tabs {
+  play(() => {
+    tab = Club(3, []).secretary.open_tab("/book")
+    expect tab.is_visible("There are no members in the book yet.")
+    tab.click("Copy in a member")
+    for name in ["Väinö", "Aino"] {
+      tab.type("Full name", name)
+      tab.click("Add the card")
+    }
+
+    tab.click("Done")
+    expect rows_of(tab) == ["Väinö|1|No answer yet||", "Aino|2|No answer yet||"]
+    tab.click("Waiting (0)")
+    tab.click("Add an applicant")
+    tab.type("Full name", "Olli")
+    tab.click("Add the card")
+    tab.type("Full name", "Pia")
+    tab.type("Phone number", "050 7")
+    tab.type("Applied on", "2022-11-05")
+    tab.click("Add the card")
+    tab.click("Done")
+    expect rows_of(tab) == ["Pia|1|Nov 5, 2022|0||050 7", "Olli|2|Mar 1, 2027|0||"]
+  })
+}
+
+test "the book shows who is lending, who is borrowing and who has left" with test_tabs {
+  play(() => {
+    club = club_with_a_resting_member()
+    club.choose("Eero", :leave)
+    club.accept("Pia", :permanent)
+    club.accept("Olli", :winter)
+    tab = club.secretary.open_tab("/book")
+    expect rows_of(tab) == ["Aino|1|Resting|Olli|040 123 4567", "Pia|2|Renewed||040 123 4567"]
+    tab.click("Waiting (2)")
+    expect rows_of(tab)
+      == ["Olli|1|Oct 1, 2024|1|On peg 1|040 123 4567", "Sanna|2|Oct 1, 2024|0||040 123 4567"]
+    tab.click("Former (1)")
+    expect rows_of(tab) == ["Eero|040 123 4567"]
   })
 }

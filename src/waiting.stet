@@ -49,7 +49,16 @@ fn offer_to(db: State, user: User, id: Str) -> Offer? {
   Offer { year: db.year(), id, kind }
 }
 
-pub data WaitingRow { key id: Text, position: Int, name: Text, phone: Text, applied_on: time.Date }
+pub data WaitingRow {
+  key id: Text,
+  position: Int,
+  name: Text,
+  phone: Text,
+  applied_on: time.Date,
+  winters_borrowed: Int,
+  borrowed_peg: Int?,
+}
+
 pub WaitingRow is fields.Fields
 
 export query list(staff: Staff, db: State) -> List<WaitingRow> {
@@ -61,6 +70,8 @@ export query list(staff: Staff, db: State) -> List<WaitingRow> {
       name: db.name_on(id),
       phone: access.contact(db, User.of_staff(staff), id).phone,
       applied_on: ticket.applied_on,
+      winters_borrowed: db.winters_borrowed(id),
+      borrowed_peg: borrowed_by(db, id)?.peg,
     })
   }
 

@@ -41,6 +41,7 @@ pub view Shell(children: view()) in Layout {
         <NavLink to=""><Icon name={icons.waves}/>"My winter"</NavLink>
         if @is_staff {
           <NavLink to="calls"><Icon name={icons.phone}/>"Calls"</NavLink>
+          <NavLink to="book"><Icon name={icons.book_open}/>"Book"</NavLink>
           <NavLink to="season"><Icon name={icons.calendar}/>"Season"</NavLink>
         }
       </nav>

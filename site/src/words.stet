@@ -1,6 +1,14 @@
 // How the page words the book's cases and values.
+import ../../src/peg { Choice }
 import ../../src/state { Outcome }
 import ../../src/turns { Kind }
+
+pub table choice_words(choice: Choice) -> Str {
+  :undecided => "No answer yet"
+  :renew     => "Renewed"
+  :rest      => "Resting"
+  :leave     => "Leaving"
+}
 
 pub table kind_words(kind: Kind) -> Str {
   :permanent => "a permanent place"
