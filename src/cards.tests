@@ -108,3 +108,32 @@ test "the book shows who is lending, who is borrowing and who has left" with tes
     expect rows_of(tab) == ["Eero|040 123 4567"]
   })
 }
+
+test "the secretary answers for a member, corrects their card and invites them" with test_tabs {
+  play(() => {
+    club = club_with_a_resting_member()
+    tab = club.secretary.open_tab("/book")
+    tab.click("Eero")
+    tab.click("Renew")
+    tab.type("Full name", "Eero Aalto")
+    tab.click("Save the card")
+    tab.click("Email an invitation")
+    card = club.card("Eero")
+    expect card.place?.choice == :renew and card.details.name == "Eero Aalto" and card.has_account
+
+    tab.visit("/people")
+    tab.click("Delete eero@example.com")
+    expect not club.card("Eero").has_account
+  })
+}
+
+test "the secretary takes someone off the list, and they come back at its end" with test_tabs {
+  play(() => {
+    club = club_with_a_resting_member()
+    tab = club.secretary.open_tab("/book/{club.id("Olli")}")
+    tab.click("Leave the waiting list")
+    tab.click("Leave the list")
+    tab.click("Add to the end of the waiting list")
+    expect tab.is_visible("No. 3 of 3")
+  })
+}

@@ -5,6 +5,7 @@ import site
 import ./account_screen
 import ./book_screen
 import ./calls_screen
+import ./card_screen
 import ./home_screen
 import ./layout { Layout }
 import ./people_screen

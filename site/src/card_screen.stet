@@ -1,0 +1,87 @@
+// One person's card, where the secretary can do anything that they could do themselves.
+import avatar { Avatar }
+import editing { Draft }
+import widgets/toasts
+import ../../src/cards { CardPage }
+import ../../src/people
+import ../../src/waiting
+import ./layout { Field, Shell }
+import ./place_panel { PlacePanel }
+import ./wait_panel { WaitPanel }
+
+view CardScreen(id: Text) at "/book/{id}" in Shell {
+  live card = await Server.cards.one(id)
+
+  <title>{@card.details.name}</title>
+  <div class="row">
+    <Avatar name={@card.details.name}/>
+    <h1>{@card.details.name}</h1>
+  </div>
+  <div class="columns">
+    <div class="wide stack">
+      if @card.place is some(place) {
+        <section class="card stack">
+          <h2>"Member, with peg {place.peg}"</h2>
+          <PlacePanel id={id} place={place}/>
+        </section>
+      } else if @card.wait is some(wait) {
+        <WaitPanel id={id} wait={wait}/>
+      } else {
+        <section class="card stack">
+          <h2>"Neither a member nor waiting"</h2>
+          <div class="row">
+            <button on.click={await Server.waiting.add_again(id)}>
+              "Add to the end of the waiting list"
+            </button>
+          </div>
+        </section>
+      }
+    </div>
+    <div class="stack">
+      <DetailsForm card={@card}/>
+      <AccountStatus card={@card}/>
+    </div>
+  </div>
+}
+
+view DetailsForm(card: CardPage) {
+  var draft = Draft.of(card.details)
+
+  <form
+    class="card"
+    edits={edit @draft}
+    key={card.id}
+    on.submit={
+      await Server.cards.update(card.id, form)
+      toasts.show("The card has been saved.", kind: :success)
+    }
+  >
+    <h2>"Details"</h2>
+    <Field label="Full name" value={edit @draft.name} required autocomplete="off"/>
+    <Field label="Phone number" type="tel" value={edit @draft.phone} autocomplete="off"/>
+    <Field label="Email" type="email" value={edit @draft.email} autocomplete="off"/>
+    <label>
+      "Secretary's note"
+      <textarea value={edit @draft.note} placeholder="They won't see this."></textarea>
+    </label>
+    <footer><button>"Save the card"</button></footer>
+  </form>
+}
+
+view AccountStatus(card: CardPage) {
+  <section class="card stack">
+    <h2>"Signing in"</h2>
+    if card.has_account {
+      <p class="status success">"This card has an account."</p>
+    } else if card.details.email is some(address) {
+      <p class="muted">"They have no account yet, so you answer for them."</p>
+      <button on.click={await Server.people.invite(card.details.name, "{address}", :swimmer)}>
+        "Email an invitation"
+      </button>
+    } else {
+      <p class="muted">
+        "Add an email address, and they can sign in with it to answer for themselves."
+      </p>
+    }
+  </section>
+}
