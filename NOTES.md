@@ -28,7 +28,7 @@ A place is a numbered peg in the hut. Everyone in the book has a card, whether o
 | Who | Sees | Does |
 |-|-|-|
 | A visitor | The sign-in form | Creates an account |
-| Anyone with an account | The season, the secretary's message, and how many pegs and people waiting there are | Joins the end of the waiting list |
+| Anyone with an account | The season, the secretary's message, how each peg is used, and how many are waiting | Joins the end of the waiting list |
 | Someone waiting | Also their own position, details and history, but nobody's name | Answers an offer once the secretary has rung, changes their phone number, leaves the list |
 | A borrower | Also who is on each peg this season | Also hands the winter back |
 | A member | Their own peg, details and history, and who is on each peg this season | Renews, rests or leaves, changes their phone number |

@@ -27,6 +27,24 @@ pub fn card(db: State, user: User, id: Str) -> Card {
   fail calls.not_found("There's no such card.")
 }
 
+// Those who share the hut can see each other's names on its pegs.
+pub fn may_see_names(db: State, user: User) -> Bool {
+  if is_secretary(user) { return true }
+  id = own_card_id(db, user) else return false
+  db.held_peg(id) is not none or db.borrowed_peg(id) is not none
+}
+
+// The seasons that a user may look at, from the newest. Only the secretary can look back.
+pub fn visible_years(db: State, user: User) -> List<Int> {
+  var years = List<Int>(), year = db.year()
+  while db.pegs.count_under(year) > 0 and (years.is_empty() or is_secretary(user)) {
+    years.push(year)
+    year -= 1
+  }
+
+  years
+}
+
 // An offer only reaches someone once the secretary has rung. Otherwise they could take a peg that's
 // empty because the book is still being copied in.
 pub fn knows_of_offer(db: State, user: User, id: Str, kind: Kind) -> Bool {

@@ -19,6 +19,7 @@ test "each route keeps users apart" with scenarios {
     :shared("/_calls/account/join"),
     :shared("/_calls/reset/*"),
     :shared_reply("/_calls/seasons/current"),
+    :shared_reply("/_calls/hut/in_season"),
   ])
 }
 
@@ -43,7 +44,7 @@ const only_for_the_secretary = """
   /_calls/* except /_calls/account/* /_calls/reset/* /_calls/session /_calls/sign_out /_calls/live
   /_calls/seasons/current /_calls/cards/mine /_calls/cards/set_phone /_calls/renewals/choose
   /_calls/waiting/apply /_calls/waiting/withdraw /_calls/offers/accept /_calls/offers/decline
-  /_calls/offers/hand_back
+  /_calls/offers/hand_back /_calls/hut/in_season
   """
 
 const only_for_admins = """

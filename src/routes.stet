@@ -5,6 +5,7 @@ import ./account
 import ./account_mail
 import ./call_sheet
 import ./cards
+import ./hut
 import ./offers
 import ./people
 import ./renewals
@@ -25,6 +26,7 @@ pub fn add(edit router: backend.Router) {
   account.add_routes(edit router)
   call_sheet.add_routes(edit router)
   cards.add_routes(edit router)
+  hut.add_routes(edit router)
   offers.add_routes(edit router)
   people.add_routes(edit router)
   renewals.add_routes(edit router)

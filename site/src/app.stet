@@ -7,6 +7,7 @@ import ./book_screen
 import ./calls_screen
 import ./card_screen
 import ./home_screen
+import ./hut_screen
 import ./layout { Layout }
 import ./people_screen
 import ./reset_screens

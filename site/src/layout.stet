@@ -39,6 +39,7 @@ pub view Shell(children: view()) in Layout {
       <a class="brand" href="/"><Icon name={icons.snowflake}/>"A Winter on Loan"</a>
       <nav aria-label="Main">
         <NavLink to=""><Icon name={icons.waves}/>"My winter"</NavLink>
+        <NavLink to="hut"><Icon name={icons.house}/>"Hut"</NavLink>
         if @is_staff {
           <NavLink to="calls"><Icon name={icons.phone}/>"Calls"</NavLink>
           <NavLink to="book"><Icon name={icons.book_open}/>"Book"</NavLink>

@@ -1,0 +1,69 @@
+import test_tabs { css }
+import server/scenarios
+import ./account { joined }
+import ./club { Club, club_with_a_resting_member }
+import ./main { play }
+
+with scenarios, test_tabs
+
+test "the wall shows each peg's use to everyone, and names only to those who use the hut" {
+  play(() => {
+    var club = Club(7, ["Aino", "Eero", "Ilta", "Jussi", "Kaisa"])
+    club.choose("Aino", :rest)
+    club.choose("Eero", :rest)
+    club.choose("Ilta", :renew)
+    club.choose("Jussi", :leave)
+    club.add_waiting(["Pia", "Olli"])
+    club.ring("Pia", :permanent, :declined)
+    club.accept("Pia", :winter)
+
+    insider = joined(each("aino", "pia")).open_tab("/hut")
+    expect insider.is_visible("7 pegs in 2026–27. 2 people are waiting now.")
+    expect insider.texts(css(".legend span"))
+      == ["Swimming: 1", "On loan: 1", "Resting: 1", "Free for good: 3", "No answer yet: 1"]
+    expect insider.texts(css(".wall strong")) == ["Pia", "Eero", "Ilta", "Jussi", "Kaisa"]
+    expect insider.texts(css(".wall small"))[..6]
+      == ["On loan from Aino", "Resting", "Swimming", "Leaving", "No answer yet", "Free for good"]
+    expect insider.count(css("svg.use-free")) == 3 and not insider.is_visible("Add a peg")
+
+    outsider = joined(each("olli", "stranger")).open_tab("/hut")
+    expect outsider.count(css(".wall strong")) == 0
+    expect outsider.texts(css(".wall small"))[0] == "On loan"
+  })
+}
+
+test "the secretary adds a peg, and can only take down a free one" {
+  play(() => {
+    club = club_with_a_resting_member()
+    tab = club.secretary.open_tab("/hut")
+    tab.click("Add a peg")
+    expect club.card("Pia").wait?.offer?.kind == :permanent
+    tab.click("Take down peg 3")
+    tab.click("Take it down")
+    expect tab.texts(css(".plate")) == ["1", "2"]
+    expect club.secretary.send(Server.hut.take_down(2026, each(1, 2))) fails e
+      and e.message == "Someone has that peg, so it has to stay."
+  })
+}
+
+test "the last peg stays up" {
+  play(() => {
+    expect Club(1, []).secretary.send(Server.hut.take_down(2026, 1)) fails e
+      and e.message == "A hut has from 1 to 500 pegs."
+  })
+}
+
+test "only the secretary can look back at an earlier winter" {
+  play(() => {
+    club = club_with_a_resting_member()
+    club.accept("Pia", :winter)
+    club.open_next_season()
+    tab = club.secretary.open_tab("/hut")
+    expect tab.texts(css(".wall strong")) == ["Aino", "Eero"]
+    tab.click("Other winters")
+    tab.click("2026–27")
+    expect tab.texts(css(".wall strong")) == ["Pia", "Eero"] and not tab.is_visible("Add a peg")
+    expect joined("aino").send(Server.hut.in_season(2026)) fails e and e.kind is :not_found
+    expect club.secretary.send(Server.hut.add_peg(2026)) fails e and e.kind is :invalid
+  })
+}
