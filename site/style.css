@@ -3,8 +3,11 @@
 /* The build works out the page's colors from this one. `stet doc PAGE-PARTS.look` has the other settings, and the classes. */
 @palette { color: #1d5c8a }
 
-/* The hut is made of pine. */
 :root {
+  --font-size: 16px;
+  --font-heading: "Iowan Old Style", "Palatino Linotype", Charter, Georgia, serif;
+
+  /* The hut is made of pine. */
   --wall: light-dark(#fbf4e8, #211b15);
   --wall-edge: light-dark(#e6d5bb, #3a2f23);
   --rail: light-dark(#dcb887, #54402a);
@@ -31,3 +34,4 @@ fieldset[name=code] { display: contents }
 .edged { border-top: 4px solid var(--tint) }
 
 .phone { white-space: nowrap; font-variant-numeric: tabular-nums }
+.message { white-space: pre-line; overflow-wrap: anywhere }

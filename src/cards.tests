@@ -137,3 +137,16 @@ test "the secretary takes someone off the list, and they come back at its end" w
     expect tab.is_visible("No. 3 of 3")
   })
 }
+
+test "a member's own page greets them, and saves a new number" with test_tabs {
+  play(() => {
+    (club, tab) = (Club(2, ["Eero", "Aino"]), joined("aino").open_tab("/"))
+    expect tab.is_visible("Hei, Aino. Yours is peg 2.")
+    tab.type("Phone number", "ask Eero")
+    tab.click("Save the number")
+    expect tab.is_visible("Enter a phone number, such as 040 123 4567.")
+    tab.type("Phone number", "050 999")
+    tab.click("Save the number")
+    expect club.card("Aino").details.phone == "050 999"
+  })
+}

@@ -94,8 +94,7 @@ test "the message can be changed after the reply date has passed" with test_tabs
     tab = club.secretary.open_tab("/season")
     tab.type("Message", "The fee is 60 euros.")
     tab.click("Save the notice")
-    expect club.secretary.send(Server.seasons.current()).season?.notice.message
-      == "The fee is 60 euros."
+    expect joined("ann").open_tab("/").is_visible("The fee is 60 euros.")
     tab.type("Reply date", "2027-03-03")
     tab.click("Save the notice")
     expect tab.is_visible("That day has already passed.")

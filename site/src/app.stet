@@ -3,6 +3,7 @@
 import calls { CallError }
 import site
 import ./account_screen
+import ./banner { Banner }
 import ./book_screen
 import ./calls_screen
 import ./card_screen
@@ -22,7 +23,15 @@ const config = site.Config {}
 view ErrorPage(error: CallError) at else in Layout {
   // If a session has just ended, the layout is already offering a sign-in.
   if error.kind is :signed_out and not Server.session_ended {
-    <main class="flow narrow"><SignInForm/></main>
+    <main class="flow">
+      <Banner>
+        <h1>"A Winter on Loan"</h1>
+        <p>
+          "Our ice swimming club's renewal book. Take a winter off, lend your place to someone who is waiting, and neither of you loses your standing."
+        </p>
+      </Banner>
+      <SignInForm/>
+    </main>
   } else {
     <main class="flow narrow">
       <h1>{error.message}</h1>
