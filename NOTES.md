@@ -6,7 +6,7 @@ The brief is silent on these. Each has the answer that the app gives today.
 - **May a member have their place back if the borrower stops using it?** No. The brief says "once a borrower has accepted", so the peg is lent to the next person instead. That also holds if the secretary recorded the acceptance by mistake.
 - **What does saying no to a permanent place cost?** Nothing. The person keeps their position, and isn't offered that kind of place again until next season.
 - **Who is next for a winter, once everyone has had one?** Whoever has waited longest, however many winters they've had.
-- **May a member rest several winters running?** Yes. Their card shows the secretary each one.
+- **May a member rest several winters running?** Yes. The secretary can look back at earlier winters in the hut.
 - **What if a member never answers?** They keep their peg, and it's offered to nobody. The secretary is shown whom to chase.
 
 ## Rules that always hold
@@ -22,21 +22,21 @@ A place is a numbered peg in the hut. Everyone in the book has a card, whether o
 8. One-winter places are offered first to those who have never had one.
 9. There are never more offers than places, and a place only goes to someone whose turn it is. The one exception is copying in the club's existing members, in the book's first season.
 10. Only the member or the secretary can make a member's choice, and only the person or the secretary can take someone off the list or end their loan.
-11. Past seasons, the record of who has borrowed, and the logbook are never rewritten.
+11. Past seasons and the record of who has borrowed are never rewritten.
 
 ### Who may see and do what
 | Who | Sees | Does |
 |-|-|-|
 | A visitor | The sign-in form | Creates an account |
 | Anyone with an account | The season, the secretary's message, how each peg is used, and how many are waiting | Joins the end of the waiting list |
-| Someone waiting | Also their own position, details and history, but nobody's name | Answers an offer once the secretary has rung, changes their phone number, leaves the list |
+| Someone waiting | Also their own position and details, but nobody's name | Answers an offer once the secretary has rung, changes their phone number, leaves the list |
 | A borrower | Also who is on each peg this season | Also hands the winter back |
-| A member | Their own peg, details and history, and who is on each peg this season | Renews, rests or leaves, changes their phone number |
+| A member | Their own peg and details, and who is on each peg this season | Renews, rests or leaves, changes their phone number |
 | The secretary | Everything. Nobody else sees another's phone number or address, or any of the secretary's notes | Opens seasons, keeps the cards, records anyone's answer, invites and disables swimmers' accounts |
 | An admin | The same | Also gives out roles |
 
 ## Other rules
-- A member can change their answer, even from leaving, until someone else accepts their peg or the next season opens.
+- A member can change their answer, even from leaving, until someone else accepts their peg, it's taken down, or the next season opens.
 - The reply date is a reminder, and a late answer still counts. It can't be set to a day that has passed. Days are those of Finland.
 - An offer isn't a reservation. It's worked out afresh from the book, so it can go if a member takes their peg back or someone with a better claim turns up.
 - Someone who is due a permanent place isn't offered a winter as well, unless they turn the permanent one down.
