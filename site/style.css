@@ -22,6 +22,8 @@
 .sign-in-again > .row { order: -1 }
 .sign-in-again::backdrop { background: var(--background) }
 fieldset[name=code] { display: contents }
+.columns { --column-width: 20rem }
+.list small { white-space: normal }
 .short-form { max-width: 32rem }
 
 /* Each thing that can happen to a peg has one color, wherever it's shown. */

@@ -4,7 +4,7 @@ pub view Banner(children: view()) {
   <div class="banner">
     <hgroup>children()</hgroup>
     <svg viewBox="-1120 0 1600 220" preserveAspectRatio="xMaxYMax slice" aria-hidden="true">
-      <circle cx="130" cy="96" r="24" fill="#fdeccb"/>
+      <circle cx="190" cy="58" r="20" fill="#fdeccb"/>
       for tree in 0..18 {
         <path
           transform="translate({470 - tree * 23} 160) scale({0.55 + F64(tree * 7 % 5) * 0.15})"
