@@ -1,4 +1,4 @@
-import test_tabs
+import test_tabs { css }
 import server/scenarios { wait }
 import ./account { joined, signed_in }
 import ./club { Club, club_with_a_resting_member, details_for, notice_for }
@@ -10,7 +10,7 @@ with scenarios
 test "the secretary starts the book, and everyone sees its season" with test_tabs {
   play(() => {
     tab = signed_in("admin").open_tab("/season")
-    tab.type("First winter", "2026–27")
+    expect tab.texts(css("option")) == ["2026–27", "2027–28"]
     tab.type("Pegs in the hut", "12")
     tab.type("Members reply by", "2027-02-28")
     tab.click("Start the book")

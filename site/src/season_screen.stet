@@ -1,6 +1,7 @@
 // Where the secretary starts the book and looks after its seasons.
 import editing { Draft }
 import router
+import time
 import widgets/dialog
 import widgets/toasts
 import ../../share/winters { winter_name }
@@ -18,11 +19,18 @@ view SeasonScreen() at "/season" in Shell {
       <NextSeasonForm year={season.year + 1} this_year={@calendar.today.year}/>
     </div>
   } else {
-    <FirstSeasonForm this_year={@calendar.today.year}/>
+    <FirstSeasonForm today={@calendar.today}/>
   }
 }
 
-view FirstSeasonForm(this_year: Int) {
+view FirstSeasonForm(today: time.Date) {
+  // Until the ice goes, the winter that's under way is the likelier one to start with.
+  live years = if today.month <= 4 {
+    [today.year - 1, today.year]
+  } else {
+    [today.year, today.year - 1]
+  }
+
   <hgroup>
     <h1>"A new book"</h1>
     <p>
@@ -39,7 +47,7 @@ view FirstSeasonForm(this_year: Int) {
     <label>
       "First winter"
       <select name="year">
-        for year in [this_year, this_year - 1] {
+        for year in @years {
           <option value="{year}">{winter_name(year)}</option>
         }
       </select>
