@@ -1,9 +1,11 @@
-import calls { Seen }
+import calls { Edit, ExportCall, Seen }
 import server/access_test { Customer }
 import server/scenarios { TestClient, anonymous }
 import server/two_worlds
 import ./account { joined, signed_in }
-import ./club { Club, day, details_for }
+import ./cards
+import ./club { Club, club_with_a_resting_member, day, details_for }
+import ./contacts { Details }
 import ./main { play }
 import ./offers { Offer }
 import ./people { invited }
@@ -36,6 +38,34 @@ test "only staff can tell what a member's email address is" with scenarios {
       () => admin.post_call(Server.people.invite("Ann", "ann@example.com", :swimmer)),
       () => admin.post_call(Server.people.invite("Ann", "amy@example.com", :swimmer)),
     )
+  })
+}
+
+test "nobody but the secretary can tell what's in a note, or another's phone number"
+    with scenarios {
+  set_time_limit(5m)
+  is_note = each(true, false)
+  two_worlds.run(play, worlds => {
+    (club, newcomer) = (club_with_a_resting_member(), joined("newcomer"))
+    club.accept("Pia", :winter)
+    saved = club.card("Pia").details
+    secrets = ["111", "222"].map(it => if is_note {
+      Details { ..saved, note: it }
+    } else {
+      Details { ..saved, phone: it }
+    })
+
+    _ = worlds.secretly_either(
+      owner: club.secretary,
+      outsiders: [joined("aino"), joined(if is_note { "pia" } else { "olli" }), copy newcomer],
+      () => club.secretary.post_call(
+        Server.cards.update(club.id("Pia"), Edit.of(saved, secrets[0]))
+      ),
+      () => club.secretary.post_call(
+        Server.cards.update(club.id("Pia"), Edit.of(saved, secrets[1]))
+      ),
+    )
+    newcomer.send(Server.waiting.apply("111"))
   })
 }
 
