@@ -1,6 +1,9 @@
+import calls { Edit }
 import test_tabs { BrowserTab, css }
 import server/scenarios { wait }
+import ./cards
 import ./club { Club, club_with_a_resting_member }
+import ./contacts { Details }
 import ./main { play }
 
 with scenarios, test_tabs
@@ -81,5 +84,23 @@ test "a yes is recorded once, whatever the network does" {
     tab.click("Record the yes")
     wait(45s)
     expect names_due(tab) == ("", "Olli") and not tab.has_text(css("body"), "already been answered")
+  })
+}
+
+test "the sheet has each person's own number, and says when answers are overdue" {
+  play(() => {
+    club = club_with_a_resting_member()
+    saved = club.card("Pia").details
+    change = Edit.of(saved, Details { ..saved, phone: "050 777", note: "Works nights" })
+    _ = club.secretary.send(Server.cards.update(club.id("Pia"), change))
+    wait(24h)
+    tab = club.secretary.open_tab("/calls")
+    expect tab.texts(css(".phone")) == ["050 777", "040 123 4567"]
+    expect tab.attribute(css(".call .phone"), "href") == "tel:050777"
+    expect tab.is_visible("Works nights") and tab.texts(css(".silent small")) == ["Peg 2"]
+    expect tab.is_visible("Answers are due by Mar 2, 2027.")
+    tab.close()
+    wait(24h)
+    expect club.secretary.open_tab("/calls").is_visible("Answers were due on Mar 2, 2027.")
   })
 }
