@@ -7,6 +7,7 @@ The brief is silent on these. Each has the answer that the app gives today.
 - **What does saying no to a permanent place cost?** Nothing. The person keeps their position, and isn't offered that kind of place again until next season.
 - **Who is next for a winter, once everyone has had one?** Whoever has waited longest, however many winters they've had.
 - **May a member rest several winters running?** Yes. The secretary can look back at earlier winters in the hut.
+- **Do winters borrowed before the book was started count?** No. Everyone who is copied in starts as a first-timer.
 - **What if a member never answers?** They keep their peg, and it's offered to nobody. The secretary is shown whom to chase.
 
 ## Rules that always hold

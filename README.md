@@ -17,6 +17,8 @@ For every change that the server can save:
 - A change that lends a peg leaves the waiting list exactly as it was, and nobody's entry on the list is ever edited.
 - Past seasons' pegs and the record of borrowed winters are never edited or removed.
 
+The first two rest on checks in src/peg.stet that run on every call.
+
 For `share_out`, which turns a line of people and the numbers of free places into offers:
 - Permanent places go to the first in line who want one, whoever has borrowed.
 - Winters go to first-timers before past borrowers, and otherwise in the line's order. None is left over while someone with no offer wants one.
