@@ -1,0 +1,197 @@
+// Plays several winters on both the server and a plain book, and compares them after every step.
+// The server has to accept just the steps that the book does.
+import calls { ExportCall, Seen }
+import random
+import time
+import server/scenarios { move_clock, wait }
+import ./account { signed_in }
+import ./club { Club, day, details_for, notice_for }
+import ./main { play }
+import ./peg { Choice }
+import ./plain_book { Hook, PlainBook }
+import ./renewals { Answer }
+import ./turns { Kind }
+import ./waiting { Stake }
+import ./seasons
+import ./offers
+import ./hut
+import ./call_sheet
+
+with scenarios
+
+// A step that's `astray` is for anyone at all, and is mostly refused. Any other is for someone whom
+// it suits, such as one who has an offer.
+data Step { deed: Deed, pick: u8, is_astray: Bool = false }
+
+type Deed =
+  | choose(Choice)
+  | yes
+  | no
+  | missed_call
+  | undo_no
+  | hand_back
+  | withdraw
+  | come_back
+  | apply(years_ago: u8)
+  | add_peg
+  | take_down
+  | next_season
+
+// Resting and saying yes come up most, so that there are soon past borrowers on the list.
+const deeds: List<Deed> = List.filled(6, Deed.choose(:rest)) + List.filled(6, Deed.yes) + [
+  :choose(:leave), :choose(:renew), :choose(:undecided), :no, :no, :missed_call, :undo_no,
+  :hand_back, :withdraw, :come_back, :come_back, :apply(0), :apply(2), :apply(9), :add_peg,
+  :take_down, :next_season, :next_season,
+]
+
+test "the server agrees with a plain book over many winters" (seed: u64) {
+  set_time_limit(2m)
+  var dice = random.new(seed)
+  steps = List.filled_by(80, _ => Step {
+    deed: deeds[dice.below(deeds.size)],
+    pick: u8(dice.below(256)),
+    is_astray: dice.below(5) == 0,
+  })
+
+  play(() => {
+    var both = Both()
+    for step in steps { both.take_step(step) }
+    for year, hooks in both.book.past { both.compare_hut(year, hooks) }
+  })
+}
+
+// The answers here were worked out by hand, so they check the plain book too.
+test "a winter goes round the first-timers, and then back to whoever has waited longest" {
+  play(() => {
+    var both = Both(), borrowers = List<Text>()
+    for _ in 0..6 {
+      both.take_step(Step { deed: :choose(:rest), pick: 0 })
+      both.take_step(Step { deed: :yes, pick: 0 })
+      borrowers.extend(both.book.borrowers())
+      both.take_step(Step { deed: :next_season, pick: 0 })
+    }
+
+    expect borrowers == ["Pia", "Olli", "Sanna", "Timo", "Pia", "Pia"]
+    expect both.club.line() == ["Pia", "Olli", "Sanna", "Timo"]
+    expect both.club.card("Aino").place?.peg == 1
+  })
+}
+
+data Both { club: Club, book: PlainBook }
+
+fn Both.new() -> Both {
+  (members, waiting) = (["Aino", "Eero", "Ilta", "Jussi"], ["Pia", "Olli", "Sanna", "Timo"])
+  var club = Club(members.size, members), book = PlainBook { year: 2026 }
+  club.add_waiting(waiting, since: "2025-01-01")
+  for at, member in members { book.hooks.push(Hook { number: at + 1, member }) }
+  for name in waiting { expect book.join(name, day("2025-01-01")) }
+  Both { club, book }
+}
+
+fn Both.take_step(edit self, step: Step) {
+  wait(1s)
+  (name, kind) = @target_of(step)
+  (id, year, offer) = (@club.id(name), @book.year, @club.offer(name, kind, @book.year))
+  today = @club.secretary.send(Server.seasons.current()).today
+  match step.deed {
+    :choose(choice) => {
+      was = @book.hooks.first_where(hook => hook.member == name)?.choice else :undecided
+      choosing = Server.renewals.choose(id, Seen.of(Answer { year, choice: was }), choice)
+      expect @accepts(choosing) == @book.choose(name, choice)
+    }
+    :yes => expect @accepts(Server.offers.accept(offer)) == @book.say_yes(name, kind)
+    :no => {
+      passing_over = Server.offers.record_call(offer, :passed_over)
+      saying_no = if step.pick < 128 { Server.offers.decline(offer) } else { passing_over }
+      expect @accepts(saying_no) == @book.say_no(name, kind)
+    }
+    :missed_call => {
+      ringing = Server.offers.record_call(offer, :no_answer)
+      expect @accepts(ringing) == @book.offers().has((name, kind))
+    }
+    :undo_no => expect @accepts(Server.offers.undo_no(offer)) == @book.undo_no(name, kind)
+    :hand_back => expect @accepts(Server.offers.hand_back(id, year)) == @book.hand_back(name)
+    :withdraw => {
+      applied_on = @book.line.first_where(it => it.0 == name)?.1 else today
+      stake = Stake { applied_on, is_borrowing: @book.borrowers().has(name) }
+      expect @accepts(Server.waiting.withdraw(id, Seen.of(stake))) == @book.withdraw(name)
+    }
+    :come_back => expect @accepts(Server.waiting.add_again(id)) == @book.join(name, today)
+    :apply(years_ago) => {
+      (newcomer, since) = ("New{@club.ids.size}", "{today.year - years_ago}-01-01")
+      @club.add_waiting([newcomer], since: since)
+      expect @book.join(newcomer, day(since))
+    }
+    :add_peg => {
+      expect @accepts(Server.hut.add_peg(year))
+      @book.add_hook()
+    }
+    :take_down => {
+      number = 1 + step.pick % (@book.hooks.size + 1)
+      expect @accepts(Server.hut.take_down(year, number)) == @book.take_down(number)
+    }
+    :next_season => {
+      expect @accepts(Server.seasons.open_next(year + 1, notice_for("{today}")))
+      @book.turn_the_page()
+      move_clock(scenarios.day * 365)
+      @club.secretary = signed_in("admin")
+    }
+  }
+
+  @compare()
+}
+
+fn Both.target_of(self, step: Step) -> (Text, Kind) {
+  everyone = @club.ids.keys()
+  suited = match step.deed {
+    :yes | :no | :missed_call => @book.offers()
+    :undo_no => @book.noes
+    :choose(_) => with_either_kind(@book.members())
+    :hand_back => with_either_kind(@book.borrowers())
+    :withdraw => with_either_kind(@book.waiting())
+    else => with_either_kind(everyone.filter(it => not (@book.members() + @book.waiting()).has(it)))
+  }
+
+  targets = if step.is_astray or suited.is_empty() { with_either_kind(everyone) } else { suited }
+  targets[step.pick % targets.size]
+}
+
+fn with_either_kind(names: [Text]) -> List<(Text, Kind)> {
+  names.flat_map(name => Kind.all.map(kind => (Text(name), kind)))
+}
+
+// A step that only a saved rule stops is a bug in its mutation, so that doesn't count as a refusal.
+fn Both.accepts(self, call: ExportCall<()>) -> Bool {
+  @club.secretary.send(call) catch refusal {
+    expect refusal.kind is :invalid
+    return false
+  }
+
+  true
+}
+
+fn Both.compare(self) {
+  sheet = @club.secretary.send(Server.call_sheet.current())
+  expect sheet.due.map(call => (call.name, call.offer.kind)) == @book.offers()
+  expect sheet.free.permanent == @book.hooks.count(hook => hook.is_free())
+  expect sheet.free.winter == @book.hooks.count(hook => hook.is_spare())
+  expect sheet.said_no.map(call => (call.name, call.offer.kind))
+    == with_either_kind(@book.waiting()).filter(it => @book.noes.has(it))
+
+  rows = @club.secretary.send(Server.waiting.list())
+  expect rows.map(row => (row.position, row.name, row.applied_on, row.winters_borrowed))
+    == List.filled_by(@book.line.size, at => {
+      (name, since) = @book.line[at]
+      (at + 1, name, since, @book.winters_of(name))
+    })
+
+  expect @club.secretary.send(Server.renewals.list()).map(row => (row.peg, row.choice))
+    == @book.hooks.filter(hook => hook.member is not none).map(hook => (hook.number, hook.choice))
+  @compare_hut(@book.year, @book.hooks)
+}
+
+fn Both.compare_hut(self, year: Int, hooks: [Hook]) {
+  pegs = @club.secretary.send(Server.hut.in_season(year)).pegs
+  expect pegs.map(peg => (peg.number, peg.holder, peg.borrower))
+    == hooks.map(hook => (hook.number, hook.member, hook.borrower))
+}

@@ -1,0 +1,131 @@
+// The club's book as a secretary would keep it on paper, for model.tests to compare the server with.
+// It's written from NOTES.md, and must never call the server's code, or a slip would be in both.
+import time
+import ./peg { Choice }
+import ./turns { Kind }
+
+// People go by their names. `answered` counts the answers that members had given before this one.
+pub data Hook {
+  number: Int,
+  member: Text? = none,
+  choice: Choice = :undecided,
+  answered: Int = -1,
+  borrower: Text? = none,
+  was_lent: Bool = false,
+}
+
+pub fn Hook.is_free(self) -> Bool { @borrower is none and (@member is none or @choice is :leave) }
+pub fn Hook.is_spare(self) -> Bool { @borrower is none and @choice is :rest }
+
+// The methods that return a Bool say whether the club allows it, and otherwise change nothing.
+pub data PlainBook {
+  year: Int,
+  hooks: List<Hook> = [],
+  line: List<(Text, time.Date)> = [],
+  winters: List<(Text, Int)> = [],  // who has borrowed, and in which year
+  noes: List<(Text, Kind)> = [],    // this season's
+  answers: Int = 0,
+  past: Map<Int, List<Hook>> = Map(),
+}
+
+pub fn PlainBook.waiting(self) -> List<Text> { @line.map(((name, _)) => name) }
+pub fn PlainBook.members(self) -> List<Text> { @hooks.filter_map(hook => hook.member) }
+pub fn PlainBook.borrowers(self) -> List<Text> { @hooks.filter_map(hook => hook.borrower) }
+pub fn PlainBook.winters_of(self, name: Str) -> Int { @winters.count(((who, _)) => who == name) }
+
+// Deals out the places one at a time, and returns the offers in the order of the list.
+pub fn PlainBook.offers(self) -> List<(Text, Kind)> {
+  var due = Map<Text, Kind>()
+  for _ in @hooks.filter(hook => hook.is_free()) {
+    next = @waiting().first_where(name => not due.has(name) and not @noes.has((name, :permanent)))
+    if next is some(name) { due[name] = :permanent }
+  }
+
+  for _ in @hooks.filter(hook => hook.is_spare()) {
+    keen = @waiting().filter(name => {
+      not due.has(name) and not @noes.has((name, :winter)) and not @winters.has((name, @year))
+    })
+
+    name = keen.first_where(it => @winters_of(it) == 0) else keen.first() else break
+    due[name] = :winter
+  }
+
+  @waiting().filter_map(name => some((Text(name), try due.get(name))))
+}
+
+pub fn PlainBook.choose(edit self, name: Str, choice: Choice) -> Bool {
+  at = @hooks.find_where(hook => hook.member == name) else return false
+  if @hooks[at].was_lent and choice is :renew | :undecided { return false }
+  if @hooks[at].choice != choice { @hooks[at] = Hook { ..@hooks[at], choice, answered: @answers } }
+  @answers += 1
+  true
+}
+
+pub fn PlainBook.join(edit self, name: Str, day: time.Date) -> Bool {
+  if @members().has(name) or @waiting().has(name) { return false }
+  @line.insert(@line.count(((_, since)) => since <= day), (name, day))
+  true
+}
+
+pub fn PlainBook.withdraw(edit self, name: Str) -> Bool {
+  at = @waiting().find(name) else return false
+  @line.remove(at)
+  _ = @hand_back(name)
+  true
+}
+
+pub fn PlainBook.hand_back(edit self, name: Str) -> Bool {
+  at = @hooks.find_where(hook => hook.borrower == name) else return false
+  @hooks[at].borrower = none
+  true
+}
+
+pub fn PlainBook.say_yes(edit self, name: Str, kind: Kind) -> Bool {
+  if not @offers().has((name, kind)) { return false }
+  fitting = @hooks.filter(hook => if kind is :winter { hook.is_spare() } else { hook.is_free() })
+  chosen = fitting.min_by(hook => hook.answered) else never
+  at = @hooks.find(chosen) else never
+  if kind is :winter {
+    @hooks[at] = Hook { ..chosen, borrower: name, was_lent: true }
+    @winters.push((name, @year))
+  } else {
+    _ = @withdraw(name)
+    @hooks[at] = Hook { number: chosen.number, member: name, choice: :renew }
+  }
+
+  true
+}
+
+pub fn PlainBook.say_no(edit self, name: Str, kind: Kind) -> Bool {
+  if not @offers().has((name, kind)) { return false }
+  @noes.push((name, kind))
+  true
+}
+
+pub fn PlainBook.undo_no(edit self, name: Str, kind: Kind) -> Bool {
+  at = @noes.find((name, kind)) else return false
+  @noes.remove(at)
+  true
+}
+
+pub fn PlainBook.add_hook(edit self) {
+  var at = 0
+  while @hooks.get(at)?.number == at + 1 { at += 1 }
+  @hooks.insert(at, Hook { number: at + 1 })
+}
+
+pub fn PlainBook.take_down(edit self, number: Int) -> Bool {
+  at = @hooks.find_where(hook => hook.number == number and hook.is_free()) else return false
+  if @hooks.size == 1 { return false }
+  @hooks.remove(at)
+  true
+}
+
+pub fn PlainBook.turn_the_page(edit self) {
+  @past[@year] = @hooks
+  @year += 1
+  @noes.clear()
+  for edit hook in @hooks {
+    hook = Hook { number: hook.number, member: if hook.choice is :leave { none } else { hook.member } }
+  }
+}
