@@ -18,7 +18,11 @@ pub fn State.name_on(self, card_id: Str) -> Text {
   @cards.get(card_id)?.name else panic("cards are never removed")
 }
 
-pub fn State.current_pegs(self) -> List<(PegKey, Peg)> { @pegs.all().under(@year()).to_list() }
+pub fn State.current_pegs(self) -> List<(PegKey, Peg)> {
+  claim every (key, peg) in result { @is_current_peg(key, peg) }
+
+  @pegs.all().under(@year()).to_list()
+}
 
 spec fn State.is_current_peg(self, key: PegKey, peg: Peg) -> Bool {
   key.0 == @year() and @pegs.row(key) == peg

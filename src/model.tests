@@ -2,7 +2,6 @@
 // The server has to accept just the steps that the book does.
 import calls { ExportCall, Seen }
 import random
-import time
 import server/scenarios { move_clock, wait }
 import ./account { signed_in }
 import ./club { Club, day, details_for, notice_for }

@@ -1,5 +1,6 @@
-// The club's book as a secretary would keep it on paper, for model.tests to compare the server with.
-// It's written from NOTES.md, and must never call the server's code, or a slip would be in both.
+// The club's book as a secretary would keep it on paper, for model.tests to compare the server
+// with. It's written from NOTES.md, and must never call the server's code, or a slip would be in
+// both.
 import time
 import ./peg { Choice }
 import ./turns { Kind }
@@ -56,7 +57,10 @@ pub fn PlainBook.offers(self) -> List<(Text, Kind)> {
 pub fn PlainBook.choose(edit self, name: Str, choice: Choice) -> Bool {
   at = @hooks.find_where(hook => hook.member == name) else return false
   if @hooks[at].was_lent and choice is :renew | :undecided { return false }
-  if @hooks[at].choice != choice { @hooks[at] = Hook { ..@hooks[at], choice, answered: @answers } }
+  if @hooks[at].choice != choice {
+    @hooks[at] = Hook { ..@hooks[at], choice, answered: @answers }
+  }
+
   @answers += 1
   true
 }
@@ -126,6 +130,9 @@ pub fn PlainBook.turn_the_page(edit self) {
   @year += 1
   @noes.clear()
   for edit hook in @hooks {
-    hook = Hook { number: hook.number, member: if hook.choice is :leave { none } else { hook.member } }
+    hook = Hook {
+      number: hook.number,
+      member: if hook.choice is :leave { none } else { hook.member },
+    }
   }
 }

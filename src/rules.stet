@@ -50,7 +50,20 @@ pub State is saved_state.Stored {
     kept_past = tx.keeps_rule("the past is never rewritten", past_is_fixed(before, after))
     proved require kept_past
 
-    tx.guard_rule("a new season keeps every member's peg", members_carry_over(before, after))
+    kept_seasons =
+      tx.keeps_rule("seasons open one after another", seasons_go_in_order(before, after, tx.now))
+    proved require kept_seasons
+
+    kept_members =
+      tx.keeps_rule("a new season keeps every member's peg", members_carry_over(before, after))
+    proved require kept_members
+
+    kept_fresh = tx.keeps_rule(
+      "a new season starts with no leavers, answers or loans",
+      seasons_start_afresh(before, after),
+    )
+    proved require kept_fresh
+
     tx.guard_rule("a place only goes to someone whose turn it is", places_go_in_turn(before, after))
     tx.guard_rule("each borrowed winter is counted", loans_are_counted(before, after))
   }
@@ -64,9 +77,26 @@ fn holders_stay(before: State, after: State) -> Bool {
 }
 
 fn members_carry_over(before: State, after: State) -> Bool {
+  if before.season is none { return true }
   after.year() == before.year() or before.current_pegs().all(((key, was)) => {
     was.choice is :leave or after.pegs.get((after.year(), key.1))?.holder == was.holder
   })
+}
+
+fn seasons_start_afresh(before: State, after: State) -> Bool {
+  after.year() == before.year() or after.pegs.all_changes(before.pegs, (key, _, peg) => {
+    last_winter = before.pegs.get((before.year(), key.1))
+    is_vacant = before.season is none or last_winter?.choice == :leave
+    peg == Peg { holder: if is_vacant { none } else { last_winter?.holder } }
+  })
+}
+
+// `is_first` lets members be copied in, so it's never set again.
+fn seasons_go_in_order(before: State, after: State, now: Moment) -> Bool {
+  season = after.season else return before.season is none
+  was = before.season else return season.is_first and season.year <= day_of(now).year
+  if season.year == was.year { return season.is_first == was.is_first }
+  season.year - 1 == was.year and not season.is_first and season.year <= day_of(now).year
 }
 
 fn order_stays(before: State, after: State) -> Bool {
@@ -97,7 +127,10 @@ fn borrowing_leaves_the_list(before: State, after: State) -> Bool {
 }
 
 fn past_is_fixed(before: State, after: State) -> Bool {
-  after.pegs.all_changes(before.pegs, (key, was, _) => was is none or key.0 == before.year())
+  after.pegs.all_changes(before.pegs, (key, _, _) => key.0 == after.year())
+    and after.pegs.all_changes(before.pegs, (key, was, _) => was is none or key.0 == before.year())
+    and after.phone_calls.all_changes(before.phone_calls, (key, _, _) => key.0 == after.year())
+    and after.loans.all_changes(before.loans, (key, _, _) => key.1 == after.year())
     and after.loans.all_old_rows(before.loans, _ => false)
 }
 
@@ -124,6 +157,8 @@ fn loans_are_counted(before: State, after: State) -> Bool {
 // ## What only the secretary may do for someone else
 
 fn guard_own_business(before: State, after: State, edit tx: Tx) {
+  tx.guard_rule("only the secretary can change the season", after.season == before.season)
+
   own_name = after.names.all_changes(before.names, (account_id, _, _) => account_id == tx.user_id)
   tx.guard_rule("only the secretary can set someone else's name", own_name)
 

@@ -30,9 +30,15 @@ fn force_loan(edit book: State, number: Int, borrower: Str) {
 
 // Returns the name of the first rule that this edit breaks, or "".
 fn broken_by(user_id: Str, make_edit: fn(edit State)) -> Text {
-  before = sample_book()
+  broken_in(sample_book(), user_id, make_edit)
+}
+
+// The day in Finland is then 2028-03-01.
+const now = time.parse("2028-03-01T09:00:00Z") else never
+
+fn broken_in(before: State, user_id: Str, make_edit: fn(edit State)) -> Text {
   role = if user_id == "secretary" { Role.secretary.rank() } else { 0 }
-  var after = copy before, tx = saved_state.fake_tx(user_id, Moment.epoch(), role)
+  var after = copy before, tx = saved_state.fake_tx(user_id, now, role)
   make_edit(edit after)
   saved_state.run_rules(before, after, edit tx)
   if tx.broken_rule is some(rule) { "{rule.text()}" } else { "" }
@@ -96,6 +102,13 @@ test "borrowing changes nobody's position" {
 test "the past is never rewritten" {
   expect broken_by("secretary", book => book.loans.remove(("timo", 2026))).contains("rewritten")
   expect broken_by("secretary", book => book.pegs.remove((2025, 1))).contains("rewritten")
+  year = each(2025, 2027)
+  expect broken_by("secretary", book => book.pegs.put((year, 9), Peg {})).contains("rewritten")
+  expect broken_by("secretary", book => book.loans.put(("pia", year), Loan { peg: 1 }))
+    .contains("rewritten")
+  no = PhoneCall { outcome: :declined, tries: 1, at: now }
+  expect broken_by("secretary", book => book.phone_calls.put((year, "pia", "winter"), no))
+    .contains("rewritten")
 }
 
 test "a place only goes to someone whose turn it is" {
@@ -135,4 +148,60 @@ test "a new season keeps every member's peg" {
   })
 
   expect broken == if keeps_the_lender { "" } else { "a new season keeps every member's peg" }
+}
+
+// Opens a season as it should be opened, if the year is right.
+fn open_season(edit book: State, year: Int) {
+  if edit book.season is some(season) { season.year = year }
+  book.pegs.put((year, 1), Peg { holder: "aino" })
+  book.pegs.put((year, 2), Peg {})
+  book.pegs.put((year, 3), Peg { holder: "ilta" })
+}
+
+test "the change that opens a season can't rewrite the one that it ends" {
+  broken = broken_by("secretary", book => {
+    open_season(edit book, 2027)
+    book.pegs.put((2026, 1), Peg { holder: "aino", choice: :renew })
+  })
+
+  expect broken.contains("rewritten")
+}
+
+test "a new season starts with no leavers, answers or loans" {
+  (number, peg) = each(
+    (2, Peg { holder: "eero" }),
+    (2, Peg { holder: "pia" }),
+    (1, Peg { holder: "aino", choice: :rest }),
+    (3, Peg { holder: "ilta", choice: :rest, was_lent: true }),
+  )
+
+  broken = broken_by("secretary", book => {
+    open_season(edit book, 2027)
+    book.pegs.put((2027, number), peg)
+  })
+
+  expect broken.contains("no leavers")
+}
+
+test "seasons open one after another" {
+  expect broken_by("secretary", book => open_season(edit book, 2027)) == ""
+  expect broken_by("secretary", book => open_season(edit book, each(2024, 2028)))
+    .contains("one after another")
+  expect broken_by("secretary", book => { book.season = none }).contains("one after another")
+  reopened = Season { ..sample_book().open_season(), is_first: true, year: each(2026, 2027) }
+  expect broken_by("secretary", book => { book.season = reopened }).contains("one after another")
+}
+
+test "no season opens before the year that it starts in" {
+  (year, is_first) = (each(2028, 2029), each(true, false))
+  season = Season { ..sample_book().open_season(), year, is_first }
+  before = State { season: if is_first { none } else { Season { ..season, year: year - 1 } } }
+  expect broken_in(before, "secretary", book => { book.season = season })
+    == if year == 2028 { "" } else { "seasons open one after another" }
+}
+
+test "only the secretary can change the season" {
+  season = Season { ..sample_book().open_season(), message: "The hut is closed." }
+  expect broken_by("secretary", book => { book.season = season }) == ""
+  expect broken_by("aino", book => { book.season = season }).contains("change the season")
 }
