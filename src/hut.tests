@@ -1,8 +1,10 @@
 import test_tabs { css }
 import server/scenarios
 import ./account { joined }
-import ./club { Club, club_with_a_resting_member }
+import ./club { Club, club_with_a_resting_member, details_for }
 import ./main { play }
+import ./renewals
+import ./offers
 
 with scenarios, test_tabs
 
@@ -43,6 +45,20 @@ test "the secretary adds a peg, and can only take down a free one" {
     expect tab.texts(css(".plate")) == ["1", "2"]
     expect club.secretary.send(Server.hut.take_down(2026, each(1, 2))) fails e
       and e.message == "Someone has that peg, so it has to stay."
+  })
+}
+
+test "a leaver's peg stays up until its borrower has gone" {
+  play(() => {
+    club = club_with_a_resting_member()
+    club.accept("Pia", :winter)
+    club.choose("Aino", :leave)
+    expect club.secretary.send(Server.hut.take_down(2026, 1)) fails e
+      and e.message == "Someone has that peg, so it has to stay."
+    expect club.secretary.send(Server.renewals.add_member(details_for("Mal"))) fails e
+      and e.message.starts_with("Every peg is taken.")
+    club.secretary.send(Server.offers.hand_back(club.id("Pia"), 2026))
+    club.secretary.send(Server.hut.take_down(2026, 1))
   })
 }
 

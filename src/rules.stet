@@ -65,7 +65,17 @@ pub State is saved_state.Stored {
     proved require kept_fresh
 
     tx.guard_rule("a place only goes to someone whose turn it is", places_go_in_turn(before, after))
-    tx.guard_rule("each borrowed winter is counted", loans_are_counted(before, after))
+
+    kept_counted =
+      tx.keeps_rule("each borrowed winter is counted once", loans_are_counted(before, after))
+    proved require kept_counted
+
+    kept_real = tx.keeps_rule("only a real loan is recorded", loans_are_real(before, after))
+    proved require kept_real
+
+    kept_winters =
+      tx.keeps_rule("a borrower keeps their winter", borrowers_keep_their_winters(before, after))
+    proved require kept_winters
   }
 }
 
@@ -150,7 +160,31 @@ fn places_go_in_turn(before: State, after: State) -> Bool {
 fn loans_are_counted(before: State, after: State) -> Bool {
   after.pegs.all_changes(before.pegs, (key, was, peg) => {
     borrower = new_borrower(was, peg) else return true
-    after.loans.has((borrower, key.0))
+    loan_key = (borrower, key.0)
+    after.loans.get(loan_key)?.peg == key.1 and not before.loans.has(loan_key)
+  })
+}
+
+// A false record would cost a first-timer their turn, or stop a member from taking their peg back.
+fn loans_are_real(before: State, after: State) -> Bool {
+  on_cards = after.loans.all_changes(before.loans, (key, _, loan) => {
+    peg_key = (key.1, loan?.peg else return false)
+    new_borrower(before.pegs.get(peg_key), after.pegs.get(peg_key)) == key.0
+  })
+
+  on_cards and after.pegs.all_changes(before.pegs, (_, was, peg) => {
+    peg?.was_lent != true or was?.was_lent == true or new_borrower(was, peg) is not none
+  })
+}
+
+// A peg with a borrower on it isn't taken down or given away, and no answer of its member's ends
+// the loan.
+fn borrowers_keep_their_winters(before: State, after: State) -> Bool {
+  after.pegs.all_changes(before.pegs, (_, old_peg, new_peg) => {
+    was = old_peg else return true
+    if was.borrower is none { return true }
+    peg = new_peg else return false
+    peg.holder == was.holder and (peg.borrower == was.borrower or peg.choice == was.choice)
   })
 }
 

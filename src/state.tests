@@ -128,6 +128,35 @@ test "each borrowed winter is counted" {
   expect broken.contains("is counted")
 }
 
+test "only a real loan is recorded" {
+  loan = Loan { peg: each(1, 3, 9) }
+  expect broken_by(each("olli", "secretary"), book => book.loans.put(("pia", 2026), loan))
+    .contains("real loan")
+  broken = broken_by("secretary", book => {
+    force_loan(edit book, 1, "olli")
+    book.loans.put(("pia", 2026), loan)
+  })
+
+  expect broken.contains("real loan")
+  locked = Peg { holder: "aino", choice: :rest, was_lent: true }
+  expect broken_by("secretary", book => book.pegs.put((2026, 1), locked)).contains("real loan")
+}
+
+test "a borrower keeps their winter when the member leaves" {
+  leaving = Peg { holder: "ilta", choice: :leave, borrower: "timo", was_lent: true }
+  ended = Peg { ..leaving, borrower: none }
+  expect broken_by("ilta", book => book.pegs.put((2026, 3), leaving)) == ""
+  expect broken_by("secretary", book => book.pegs.put((2026, 3), ended)).contains("their winter")
+
+  var left = sample_book()
+  left.pegs.put((2026, 3), leaving)
+  expect broken_in(left, "timo", book => book.pegs.put((2026, 3), ended)) == ""
+  expect broken_in(left, "secretary", book => book.pegs.remove((2026, 3))).contains("their winter")
+  given = Peg { holder: each(none, some("pia")) }
+  expect broken_in(left, "secretary", book => book.pegs.put((2026, 3), given))
+    .contains("their winter")
+}
+
 test "only the secretary can answer an offer or end a loan for someone else" {
   expect broken_by(each("olli", "secretary"), book => force_loan(edit book, 1, "olli")) == ""
   expect broken_by("aino", book => force_loan(edit book, 1, "olli")).contains("answer an offer")
