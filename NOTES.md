@@ -9,6 +9,7 @@ The brief is silent on these. Each has the answer that the app gives today.
 - **May a member rest several winters running?** Yes. The secretary can look back at earlier winters in the hut.
 - **Do winters borrowed before the book was started count?** No. Everyone who is copied in starts as a first-timer.
 - **What if a member never answers?** They keep their peg, and it's offered to nobody. The secretary is shown whom to chase.
+- **What day does an applicant get if the server's clock has been set back?** That of the last person on the list, if it's later than today. Their date can then be wrong, but they can't get ahead of anyone.
 
 ## Rules that always hold
 A place is a numbered peg in the hut. Everyone in the book has a card, whether or not they have an account.
@@ -46,7 +47,7 @@ A place is a numbered peg in the hut. Everyone in the book has a card, whether o
 - A borrower who accepts a permanent place moves to it, and the borrowed peg can be lent again.
 - If a member leaves while their peg is lent, the borrower keeps the winter. The peg becomes a permanent place when the loan ends.
 - A winter that's handed back still counts as one borrowed, and nobody borrows twice in a season. Leaving the waiting list hands back a borrowed winter.
-- The list is in order of the day of applying, and then of entry. Only the secretary can give an earlier day, and nobody a later one. Someone who comes back starts at the end.
+- The list is in order of the day of applying, and then of entry. Only the secretary can give an earlier day, and nobody a later one than today or the last on the list. Someone who comes back starts at the end.
 - Seasons open one after another, and none before the calendar year that it starts in. Opening one ends every loan.
 - The hut has 1 to 500 pegs. The secretary can add one, or take down one that's free for a new member.
 - A card belongs to the account that has its email address, so no two cards share an address.

@@ -86,7 +86,14 @@ export mutation apply(user: User, edit db: State, edit tx: Tx, phone: Phone) {
 
   id = access.own_card_id(db, user) else add_own_card(edit db, edit tx)
   access.set_phone(edit db, user, id, phone)
-  add_ticket(edit db, edit tx, id, day_of(tx.now))
+  add_ticket(edit db, edit tx, id, day_at_the_end(db, tx.now))
+}
+
+// This is today, unless the server's clock has been set back since someone else applied.
+fn day_at_the_end(db: State, now: Moment) -> time.Date {
+  today = day_of(now)
+  latest = db.tickets.all().to_list().max_by(((_, ticket)) => ticket.applied_on) else return today
+  if latest.1.applied_on > today { latest.1.applied_on } else { today }
 }
 
 fn add_own_card(edit db: State, edit tx: Tx) -> Text {
@@ -120,7 +127,7 @@ export mutation add_applicant(
 // Someone who comes back keeps their card, but starts at the end of the list.
 export mutation add_again(staff: Staff, edit db: State, edit tx: Tx, id: Text) {
   _ = access.card(db, User.of_staff(staff), id)
-  add_ticket(edit db, edit tx, id, day_of(tx.now))
+  add_ticket(edit db, edit tx, id, day_at_the_end(db, tx.now))
 }
 
 fn add_ticket(edit db: State, edit tx: Tx, id: Str, applied_on: time.Date) {

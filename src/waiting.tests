@@ -1,8 +1,9 @@
 import test_tabs { css }
-import server/scenarios { becomes_true }
+import server/scenarios { becomes_true, move_clock }
 import ./account { joined }
 import ./club { Club, club_with_a_resting_member, day }
 import ./main { play }
+import ./cards
 
 with scenarios
 
@@ -35,6 +36,21 @@ test "the list goes by the day of applying, and then by the order of entry" {
     expect club.add_waiting(["Sanna"], since: "2027-03-02") fails e
       and e.message == "That day hasn't come yet."
     expect club.line() == ["Pia", "Timo", "Olli", "Anu"]
+  })
+}
+
+test "nobody gets ahead by applying after the server's clock has been set back" {
+  play(() => {
+    (club, pia, olli) = (Club(1, []), joined("pia"), joined("olli"))
+    pia.send(Server.waiting.apply("040 1"))
+    move_clock(-24h)
+    olli.send(Server.waiting.apply("040 2"))
+    expect club.line() == ["pia", "olli"]
+
+    id = pia.send(Server.cards.mine())?.id else never
+    pia.send(Server.waiting.withdraw(id, Seen.of(Stake { applied_on: day("2027-03-01") })))
+    club.secretary.send(Server.waiting.add_again(id))
+    expect club.line() == ["olli", "pia"]
   })
 }
 
