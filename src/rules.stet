@@ -76,6 +76,24 @@ pub State is saved_state.Stored {
     kept_winters =
       tx.keeps_rule("a borrower keeps their winter", borrowers_keep_their_winters(before, after))
     proved require kept_winters
+
+    kept_dates = tx.keeps_rule(
+      "only the secretary can date someone ahead of the list's end",
+      tickets_are_dated_fairly(before, after, tx),
+    )
+    proved require kept_dates
+
+    kept_standing = tx.keeps_rule(
+      "someone only comes off the list by withdrawing or by taking a peg",
+      nobody_is_dropped(before, after),
+    )
+    proved require kept_standing
+
+    kept_cards = tx.keeps_rule("cards are never removed", cards_stay(before, after))
+    proved require kept_cards
+
+    tx.guard_rule("a day's applicants are in the order of entry", serials_go_up(before, after))
+    tx.guard_rule("borrowers are on the list, and members aren't", list_fits_the_hut(before, after))
   }
 }
 
@@ -186,6 +204,58 @@ fn borrowers_keep_their_winters(before: State, after: State) -> Bool {
     peg = new_peg else return false
     peg.holder == was.holder and (peg.borrower == was.borrower or peg.choice == was.choice)
   })
+}
+
+fn tickets_are_dated_fairly(before: State, after: State, tx: Tx) -> Bool {
+  after.tickets.all_new_values(
+    before.tickets,
+    ticket => ticket.applied_on,
+    day => {
+      others = before.tickets.all().to_list()
+      is_at_the_end = day >= day_of(tx.now) and others.all(((_, other)) => other.applied_on <= day)
+      has_come = day <= day_of(tx.now) or others.any(((_, other)) => other.applied_on == day)
+      has_come and (is_at_the_end or tx.role >= Role.secretary.rank())
+    },
+  )
+}
+
+fn serials_go_up(before: State, after: State) -> Bool {
+  after.tickets.all_new_values(
+    before.tickets,
+    ticket => ticket.serial,
+    serial => {
+      before.tickets.all().values().all(other => other.serial < serial)
+    },
+  )
+}
+
+// A change that takes someone off the list is about them alone. So it isn't one that opens a
+// season, records a no or a member's answer, or moves anyone else.
+fn nobody_is_dropped(before: State, after: State) -> Bool {
+  after.tickets.all_changes(before.tickets, (id, _, ticket) => {
+    if ticket is not none { return true }
+    after.season == before.season
+      and after.tickets.all_changes(before.tickets, (other, _, _) => other == id)
+      and after.phone_calls.all_changes(before.phone_calls, (_, _, call) => call is none)
+      and after.pegs.all_changes(before.pegs, (_, was, peg) => {
+        peg?.holder == id or (was?.borrower == id and peg?.borrower is none)
+      })
+  })
+}
+
+fn list_fits_the_hut(before: State, after: State) -> Bool {
+  by_peg = after.pegs.all_changes(before.pegs, (_, _, peg) => {
+    (if peg?.holder is some(member) { not after.tickets.has(member) } else { true })
+      and (if peg?.borrower is some(borrower) { after.tickets.has(borrower) } else { true })
+  })
+
+  by_peg and after.tickets.all_changes(before.tickets, (id, _, ticket) => {
+    if ticket is none { after.borrowed_peg(id) is none } else { after.held_peg(id) is none }
+  })
+}
+
+fn cards_stay(before: State, after: State) -> Bool {
+  after.cards.all_changes(before.cards, (_, _, card) => card is not none)
 }
 
 // ## What only the secretary may do for someone else

@@ -28,6 +28,11 @@ fn force_loan(edit book: State, number: Int, borrower: Str) {
   book.loans.put((borrower, 2026), Loan { peg: number })
 }
 
+fn force_gift(edit book: State, number: Int, holder: Str) {
+  book.pegs.put((2026, number), Peg { holder })
+  book.tickets.remove(holder)
+}
+
 // Returns the name of the first rule that this edit breaks, or "".
 fn broken_by(user_id: Str, make_edit: fn(edit State)) -> Text {
   broken_in(sample_book(), user_id, make_edit)
@@ -113,7 +118,7 @@ test "the past is never rewritten" {
 
 test "a place only goes to someone whose turn it is" {
   expect broken_by("secretary", book => force_loan(edit book, 1, "pia")).contains("whose turn")
-  expect broken_by("secretary", book => book.pegs.put((2026, 2), Peg { holder: "pia" })) == ""
+  expect broken_by("secretary", book => force_gift(edit book, 2, "pia")) == ""
   key = (2026, each(2, 4))
   expect broken_by("secretary", book => book.pegs.put(key, Peg { holder: "olli" }))
     .contains("whose turn")
@@ -233,4 +238,66 @@ test "only the secretary can change the season" {
   season = Season { ..sample_book().open_season(), message: "The hut is closed." }
   expect broken_by("secretary", book => { book.season = season }) == ""
   expect broken_by("aino", book => { book.season = season }).contains("change the season")
+}
+
+// Returns the rule that's broken if Sanna, who has a card, joins the list with this ticket.
+fn broken_by_joining(take book: State, user_id: Str, day: Str, serial: Str = "4") -> Text {
+  book.cards.insert("sanna", Card { name: "Someone", account_id: "sanna" })
+  ticket = Ticket { applied_on: time.Date.parse(day) else never, serial }
+  broken_in(book, user_id, after => after.tickets.insert("sanna", ticket))
+}
+
+test "only the secretary can date someone ahead of the list's end" {
+  anyone = each("sanna", "secretary")
+  expect broken_by_joining(sample_book(), anyone, "2028-03-01") == ""
+  expect broken_by_joining(sample_book(), anyone, "2028-03-02").contains("date someone")
+  earlier = each("1969-12-31", "2028-02-29")
+  expect broken_by_joining(sample_book(), "secretary", earlier) == ""
+  expect broken_by_joining(sample_book(), "sanna", earlier).contains("date someone")
+}
+
+test "the list's end is after today if the clock has been set back" {
+  var book = sample_book()
+  book.tickets.put("timo", Ticket { applied_on: time.date(now + 48h), serial: "3" })
+  expect broken_by_joining(copy book, "sanna", "2028-03-03") == ""
+  expect broken_by_joining(book, "sanna", each("2028-03-01", "2028-03-04")).contains("date someone")
+}
+
+test "a day's applicants are in the order of entry" {
+  expect broken_by_joining(sample_book(), "secretary", "1970-01-01", serial: each("0", "3"))
+    .contains("order of entry")
+}
+
+test "nobody is dropped from the list along with some other change" {
+  no = PhoneCall { outcome: :passed_over, tries: 1, at: now }
+  other_change = each("season", "no", "answer", "withdrawal")
+  broken = broken_by("secretary", book => {
+    book.tickets.remove(each("timo", "pia"))
+    match other_change {
+      "season" => open_season(edit book, 2027)
+      "no" => book.phone_calls.put((2026, "pia", "permanent"), no)
+      "answer" => book.pegs.put((2026, 1), Peg { holder: "aino", choice: :renew })
+      else => book.tickets.remove("olli")
+    }
+  })
+
+  expect broken.contains("only comes off")
+}
+
+test "borrowers are on the list, and members aren't" {
+  expect broken_by("timo", book => book.tickets.remove("timo")).contains("borrowers are")
+  withdrawn = broken_by("timo", book => {
+    book.tickets.remove("timo")
+    book.pegs.put((2026, 3), Peg { holder: "ilta", choice: :rest, was_lent: true })
+  })
+
+  expect withdrawn == ""
+  expect broken_by("secretary", book => book.pegs.put((2026, 2), Peg { holder: "pia" }))
+    .contains("members aren't")
+  last = Ticket { applied_on: time.date(now), serial: "4" }
+  expect broken_by("aino", book => book.tickets.insert("aino", last)).contains("members aren't")
+}
+
+test "cards are never removed" {
+  expect broken_by("secretary", book => book.cards.remove("aino")).contains("never removed")
 }
