@@ -38,7 +38,7 @@ pub fn link_account(edit db: State, tx: Tx, account_id: Str) {
   account = tx.members.get(account_id) else panic("the account has just been added")
   address = Email.read(account.name) else return
   id = access.card_with_email(db, address) else return
-  _ = db.cards.update(id, card => { card.account_id = account_id })
+  _ = db.cards.update(id, card => { card.account_id = card.account_id else account_id })
 }
 
 pub fn unlink_account(edit db: State, account_id: Str) {

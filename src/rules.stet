@@ -20,7 +20,7 @@ pub State is saved_state.Stored {
       phone_calls: _,
     } = after
 
-    if tx.role < Role.secretary.rank() { guard_own_business(before, after, edit tx) }
+    keep_to_own_business(before, after, edit tx)
 
     kept_holders = tx.keeps_rule(
       "a member only loses their peg by choosing to leave",
@@ -256,47 +256,4 @@ fn list_fits_the_hut(before: State, after: State) -> Bool {
 
 fn cards_stay(before: State, after: State) -> Bool {
   after.cards.all_changes(before.cards, (_, _, card) => card is not none)
-}
-
-// ## What only the secretary may do for someone else
-
-fn guard_own_business(before: State, after: State, edit tx: Tx) {
-  tx.guard_rule("only the secretary can change the season", after.season == before.season)
-
-  own_name = after.names.all_changes(before.names, (account_id, _, _) => account_id == tx.user_id)
-  tx.guard_rule("only the secretary can set someone else's name", own_name)
-
-  own_card = after.cards.all_changes(before.cards, (id, _, _) => after.is_callers(id, tx))
-    and after.contacts.all_changes(before.contacts, (id, _, _) => after.is_callers(id, tx))
-    and after.cards.all_old_rows(
-      before.cards,
-      card => card.account_id is none or card.account_id == tx.user_id,
-    )
-  tx.guard_rule("only the secretary can change someone else's card", own_card)
-
-  own_choice = after.pegs.all_changes(before.pegs, (_, old_peg, new_peg) => {
-    (some(was), some(peg)) = (old_peg, new_peg) else return false
-    (peg.holder == was.holder and peg.choice == was.choice)
-      or (peg.holder is some(id) and after.is_callers(id, tx))
-  })
-
-  tx.guard_rule("only the member or the secretary can make a member's choice", own_choice)
-
-  own_ticket = after.tickets.all_changes(before.tickets, (id, _, _) => after.is_callers(id, tx))
-  tx.guard_rule("only the secretary can put someone else on the list or take them off", own_ticket)
-
-  own_answer =
-    after.phone_calls.all_changes(before.phone_calls, (key, _, _) => after.is_callers(key.1, tx))
-  own_loan = after.pegs.all_changes(before.pegs, (_, was, peg) => {
-    was?.borrower == peg?.borrower or after.is_callers(was?.borrower else peg?.borrower else "", tx)
-  })
-
-  tx.guard_rule(
-    "only the secretary can answer an offer or end a loan for someone else",
-    own_answer and own_loan,
-  )
-}
-
-fn State.is_callers(self, card_id: Str, tx: Tx) -> Bool {
-  @cards.get(card_id)?.account_id == tx.user_id
 }

@@ -1,5 +1,6 @@
 // What the server saves. rules.stet says how it may change, and access.stet who may see it.
 part lookups
+part own_business
 part rules
 
 import calls

@@ -68,6 +68,12 @@ test "only the member or the secretary can make a member's choice" {
   expect broken_by("eero", book => book.pegs.put((2026, 1), leaving)).contains("member's choice")
 }
 
+test "only the secretary can add a peg or take one down" {
+  expect broken_by("secretary", book => book.pegs.put((2026, 4), Peg {})) == ""
+  expect broken_by("pia", book => book.pegs.put((2026, 4), Peg {})).contains("member's choice")
+  expect broken_by("eero", book => book.pegs.remove((2026, 2))).contains("member's choice")
+}
+
 test "a member only loses their peg by choosing to leave" {
   expect broken_by("secretary", book => book.pegs.remove((2026, 2))) == ""
   expect broken_by("secretary", book => book.pegs.remove((2026, 1))).contains("only loses")

@@ -102,6 +102,7 @@ fn add_own_card(edit db: State, edit tx: Tx) -> Text {
   address = Email.read(account.name)
     else fail calls.invalid("A card can't hold your address. Ask the secretary to add you.")
   id = tx.new_id()
+  if db.cards.has(id) { panic("a new id isn't in use") }
   write_card(edit db, tx, id, Details { name, email: address })
   id
 }

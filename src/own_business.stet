@@ -1,0 +1,73 @@
+// The rules for a change by anyone below the secretary, who may only act for themselves. rules.stet
+// applies them.
+part of state
+
+fn keep_to_own_business(before: State, after: State, edit tx: Tx) {
+  is_secretary = tx.role >= Role.secretary.rank()
+
+  kept_season = tx.keeps_rule(
+    "only the secretary can change the season",
+    is_secretary or after.season == before.season,
+  )
+  proved require kept_season
+
+  kept_name = tx.keeps_rule(
+    "only the secretary can set someone else's name",
+    is_secretary or after.names.all_changes(before.names, (id, _, _) => id == tx.user_id),
+  )
+  proved require kept_name
+
+  kept_card = tx.keeps_rule(
+    "only the secretary can change someone else's card",
+    is_secretary or is_own_card(before, after, tx),
+  )
+  proved require kept_card
+
+  kept_choice = tx.keeps_rule(
+    "only the member or the secretary can make a member's choice",
+    is_secretary or is_own_choice(before, after, tx),
+  )
+  proved require kept_choice
+
+  kept_ticket = tx.keeps_rule(
+    "only the secretary can put someone else on the list or take them off",
+    is_secretary
+      or after.tickets.all_changes(before.tickets, (id, _, _) => after.is_callers(id, tx)),
+  )
+  proved require kept_ticket
+
+  kept_answer = tx.keeps_rule(
+    "only the secretary can answer an offer or end a loan for someone else",
+    is_secretary or is_own_answer(before, after, tx),
+  )
+  proved require kept_answer
+}
+
+fn is_own_card(before: State, after: State, tx: Tx) -> Bool {
+  after.cards.all_changes(before.cards, (id, _, _) => after.is_callers(id, tx))
+    and after.contacts.all_changes(before.contacts, (id, _, _) => after.is_callers(id, tx))
+    and after.cards.all_old_rows(
+      before.cards,
+      card => card.account_id is none or card.account_id == tx.user_id,
+    )
+}
+
+fn is_own_choice(before: State, after: State, tx: Tx) -> Bool {
+  after.pegs.all_changes(before.pegs, (_, old_peg, new_peg) => {
+    (some(was), some(peg)) = (old_peg, new_peg) else return false
+    (peg.holder == was.holder and peg.choice == was.choice)
+      or (peg.holder is some(id) and after.is_callers(id, tx))
+  })
+}
+
+fn is_own_answer(before: State, after: State, tx: Tx) -> Bool {
+  own_call =
+    after.phone_calls.all_changes(before.phone_calls, (key, _, _) => after.is_callers(key.1, tx))
+  own_call and after.pegs.all_changes(before.pegs, (_, was, peg) => {
+    was?.borrower == peg?.borrower or after.is_callers(was?.borrower else peg?.borrower else "", tx)
+  })
+}
+
+fn State.is_callers(self, card_id: Str, tx: Tx) -> Bool {
+  @cards.get(card_id)?.account_id == tx.user_id
+}
