@@ -13,6 +13,14 @@ pub fn details_of(card: Card, contact: Contact) -> Details {
   Details { name: card.name, phone: contact.phone, email: contact.email, note: contact.note }
 }
 
+// Returns the new card's id.
+pub fn add_card(edit db: State, edit tx: Tx, details: Details) -> Text {
+  id = tx.new_id()
+  if db.cards.has(id) { panic("a new id isn't in use") }
+  write_card(edit db, tx, id, details)
+  id
+}
+
 // Adds a card, or replaces what's on it.
 pub fn write_card(edit db: State, tx: Tx, id: Str, details: Details) {
   var account_id: Text? = none

@@ -20,12 +20,19 @@ pub fn State.name_on(self, card_id: Str) -> Text {
 
 pub fn State.current_pegs(self) -> List<(PegKey, Peg)> {
   claim every (key, peg) in result { @is_current_peg(key, peg) }
+  claim every j in 0..result.size {
+    every i in 0..j { result[i].0 != result[j].0 }
+  }
+
+  claim every number: Int {
+    if @pegs.row((@this_year(), number)) is some(peg) { result.has(((@this_year(), number), peg)) }
+  }
 
   @pegs.all().under(@year()).to_list()
 }
 
 spec fn State.is_current_peg(self, key: PegKey, peg: Peg) -> Bool {
-  key.0 == @year() and @pegs.row(key) == peg
+  key.0 == @this_year() and @pegs.row(key) == peg
 }
 
 pub fn State.held_peg(self, card_id: Str) -> (PegKey, Peg)? {
@@ -36,7 +43,8 @@ pub fn State.held_peg(self, card_id: Str) -> (PegKey, Peg)? {
 
 // An empty peg goes before a leaver's, so that they can change their mind for as long as possible.
 pub fn State.peg_to_give(self) -> (PegKey, Peg)? {
-  claim if result is some((key, peg)) { @is_current_peg(key, peg) }
+  claim if result is some((key, peg)) { @is_current_peg(key, peg) and @is_next(peg, :permanent) }
+  claim (result is none) == (@places(:permanent) == 0)
 
   @current_pegs().filter(((_, peg)) => peg.can_be_given()).min_by(((_, peg)) => peg.chosen_at)
 }
@@ -44,7 +52,20 @@ pub fn State.peg_to_give(self) -> (PegKey, Peg)? {
 // The cards on the waiting list, from the one that has waited longest.
 pub fn State.waiting_line(self) -> List<(Text, Ticket)> {
   claim is_permutation(result, @tickets.entries())
-  claim every i in 1..result.size { result[i - 1].1.applied_on <= result[i].1.applied_on }
+  claim every j in 0..result.size {
+    every i in 0..j { not is_ahead(result[j].1, result[i].1) }
+  }
+
+  claim every j in 0..result.size {
+    every i in 0..j { result[i].0 != result[j].0 }
+  }
+
+  claim every (id, ticket) in result { @tickets.row(id) == ticket }
+  claim every id: Text {
+    if @tickets.row(id) is not none {
+      any i in 0..result.size { result[i].0 == id }
+    }
+  }
 
   @tickets.all().to_list().sorted_by(((_, ticket)) => (ticket.applied_on, ticket.serial[..]))
 }
@@ -62,12 +83,15 @@ pub fn State.winters_borrowed(self, card_id: Str) -> Int { @loans.count_under(ca
 
 // The peg that has been resting longest.
 pub fn State.peg_to_lend(self) -> (PegKey, Peg)? {
-  claim if result is some((key, peg)) { @is_current_peg(key, peg) }
+  claim if result is some((key, peg)) { @is_current_peg(key, peg) and @is_next(peg, :winter) }
+  claim (result is none) == (@places(:winter) == 0)
 
   @current_pegs().filter(((_, peg)) => peg.can_be_lent()).min_by(((_, peg)) => peg.chosen_at)
 }
 
 pub fn State.free_places(self) -> FreePlaces {
+  claim result.permanent == @places(:permanent) and result.winter == @places(:winter)
+
   pegs = @current_pegs()
   FreePlaces {
     permanent: pegs.count(((_, peg)) => peg.can_be_given()),
@@ -84,6 +108,10 @@ pub fn State.has_said_no(self, card_id: Str, kind: Kind) -> Bool {
 }
 
 pub fn State.candidate(self, card_id: Str) -> Candidate {
+  claim result.wants_permanent == @wants(card_id, :permanent)
+  claim result.wants_winter == @wants(card_id, :winter)
+  claim result.has_borrowed == @has_ever_borrowed(card_id)
+
   Candidate {
     wants_permanent: not @has_said_no(card_id, :permanent),
     wants_winter: not @has_said_no(card_id, :winter) and not @loans.has((card_id, @year())),
@@ -94,10 +122,60 @@ pub fn State.candidate(self, card_id: Str) -> Candidate {
 // The cards whose turn it is, in the order of the list. Offers are never saved, so they can't fall
 // out of step with the pegs.
 pub fn State.offers(self) -> Map<Text, Kind> {
+  // An offer only goes to someone who is waiting and wants it, and no place is promised twice.
+  claim every id, kind in result { @tickets.row(id) is not none and @wants(id, kind) }
+  claim every kind: Kind { result.values().count(it => it == kind) <= @places(kind) }
+
+  // Nobody misses out to someone whom they go before.
+  claim every lucky, kind in result {
+    every missed: Text {
+      if @misses_out(result, missed, kind) { not @goes_before(missed, lucky, kind) }
+    }
+  }
+
+  // No place is left over while anyone misses out.
+  claim every kind: Kind {
+    every missed: Text {
+      if @misses_out(result, missed, kind) {
+        result.values().count(it => it == kind) == @places(kind)
+      }
+    }
+  }
+
   line = @waiting_line()
+  shares = turns.share_out(line.map(((id, _)) => @candidate(id)), @free_places())
   var offers = Map<Text, Kind>()
-  for i, offer in turns.share_out(line.map(((id, _)) => @candidate(id)), @free_places()) {
+  for i, offer in shares {
+    invariant every j in 0..line.size {
+      offers.get(line[j].0) == if j < i { shares[j] } else { none }
+    }
+
+    invariant every id, _ in offers {
+      any j in 0..i { line[j].0 == id }
+    }
+
+    invariant offers.values().count(it => it == :permanent)
+      == shares[..i].count(it => it == some(:permanent))
+    invariant offers.values().count(it => it == :winter)
+      == shares[..i].count(it => it == some(:winter))
+
     if offer is some(kind) { offers[line[i].0] = kind }
+  }
+
+  prove every i in 0..line.size {
+    every kind: Kind {
+      if @misses_out(offers, line[i].0, kind) {
+        offers.values().count(it => it == kind) == @places(kind)
+      }
+    }
+  }
+
+  prove every i in 0..line.size {
+    every j in 0..line.size {
+      if shares[j] is some(kind) and @misses_out(offers, line[i].0, kind) {
+        not @goes_before(line[i].0, line[j].0, kind)
+      }
+    }
   }
 
   offers

@@ -3,7 +3,7 @@ import calls { Seen }
 import fields
 import server/backend { Staff, Tx, User }
 import ./access
-import ./contacts { Details, write_card }
+import ./contacts { Details, add_card }
 import ./peg { Choice }
 import ./state { State }
 
@@ -50,8 +50,7 @@ export mutation add_member(_staff: Staff, edit db: State, edit tx: Tx, details: 
 
   (key, peg) =
     db.peg_to_give() else fail calls.invalid("Every peg is taken. Add one to the hut first.")
-  id = tx.new_id()
-  write_card(edit db, tx, id, details)
+  id = add_card(edit db, edit tx, details)
   db.pegs.put(key, peg.given_to(id))
   id
 }

@@ -64,7 +64,11 @@ pub State is saved_state.Stored {
     )
     proved require kept_fresh
 
-    tx.guard_rule("a place only goes to someone whose turn it is", places_go_in_turn(before, after))
+    kept_turns = tx.keeps_rule(
+      "a place only goes to someone whose turn it is",
+      places_go_in_turn(before, after),
+    )
+    proved require kept_turns
 
     kept_counted =
       tx.keeps_rule("each borrowed winter is counted once", loans_are_counted(before, after))
@@ -162,6 +166,7 @@ fn past_is_fixed(before: State, after: State) -> Bool {
     and after.loans.all_old_rows(before.loans, _ => false)
 }
 
+// The mutations ask `offers` too, so this rests on its claims.
 fn places_go_in_turn(before: State, after: State) -> Bool {
   after.pegs.all_changes(before.pegs, (key, was, peg) => {
     if new_borrower(was, peg) is some(borrower) and before.offers().get(borrower) != :winter {

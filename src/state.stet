@@ -1,4 +1,5 @@
 // What the server saves. rules.stet says how it may change, and access.stet who may see it.
+part fairness
 part lookups
 part own_business
 part rules

@@ -18,6 +18,14 @@ pub fn share_out(line: [Candidate], free: FreePlaces) -> List<Kind?> {
       == (line[i].wants_permanent and line[..i].count(it => it.wants_permanent) < free.permanent)
   }
 
+  // Whoever misses out on one does so to people who have waited longer, and they take every place.
+  claim every missed in 0..line.size {
+    if line[missed].wants_permanent and result[missed] != some(:permanent) {
+      result.count(it => it == some(:permanent)) == free.permanent
+        and every later in missed..line.size { result[later] != some(:permanent) }
+    }
+  }
+
   // No place is promised twice.
   claim result.count(it => it == some(:permanent)) <= free.permanent
   claim result.count(it => it == some(:winter)) <= free.winter

@@ -6,7 +6,7 @@ import time
 import server/backend { Staff, Tx, User }
 import ./access
 import ./club_time { day_of }
-import ./contacts { Details, write_card }
+import ./contacts { Details, add_card }
 import ./offers { Offer }
 import ./state { Phone, State, Ticket }
 
@@ -101,10 +101,7 @@ fn add_own_card(edit db: State, edit tx: Tx) -> Text {
   account = tx.members.get(tx.user_id) else panic("the caller is signed in")
   address = Email.read(account.name)
     else fail calls.invalid("A card can't hold your address. Ask the secretary to add you.")
-  id = tx.new_id()
-  if db.cards.has(id) { panic("a new id isn't in use") }
-  write_card(edit db, tx, id, Details { name, email: address })
-  id
+  add_card(edit db, edit tx, Details { name, email: address })
 }
 
 // Makes a card for someone who applied by phone or on paper, and returns its id.
@@ -119,8 +116,7 @@ export mutation add_applicant(
     fail calls.invalid("That day hasn't come yet.", field: "applied_on")
   }
 
-  id = tx.new_id()
-  write_card(edit db, tx, id, details)
+  id = add_card(edit db, edit tx, details)
   add_ticket(edit db, edit tx, id, applied_on)
   id
 }
