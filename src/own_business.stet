@@ -41,6 +41,12 @@ fn keep_to_own_business(before: State, after: State, edit tx: Tx) {
     is_secretary or is_own_answer(before, after, tx),
   )
   proved require kept_answer
+
+  kept_rung = tx.keeps_rule(
+    "a swimmer only answers once they've been rung, and can't undo a no",
+    is_secretary or answers_an_open_call(before, after),
+  )
+  proved require kept_rung
 }
 
 fn is_own_card(before: State, after: State, tx: Tx) -> Bool {
@@ -66,6 +72,25 @@ fn is_own_answer(before: State, after: State, tx: Tx) -> Bool {
   own_call and after.pegs.all_changes(before.pegs, (_, was, peg) => {
     was?.borrower == peg?.borrower or after.is_callers(was?.borrower else peg?.borrower else "", tx)
   })
+}
+
+fn answers_an_open_call(before: State, after: State) -> Bool {
+  on_calls = after.phone_calls.all_changes(before.phone_calls, (key, _, call) => {
+    before.is_open_call(key) and (call is none or call?.outcome == :declined)
+  })
+
+  on_calls and after.pegs.all_changes(before.pegs, (key, was, peg) => {
+    if new_borrower(was, peg) is some(id) {
+      return before.is_open_call((key.0, id, Kind.winter.name))
+    }
+
+    holder = peg?.holder else return true
+    was?.holder == holder or before.is_open_call((key.0, holder, Kind.permanent.name))
+  })
+}
+
+fn State.is_open_call(self, key: (Int, Text, Text)) -> Bool {
+  @phone_calls.get(key)?.outcome is some(:no_answer | :thinking)
 }
 
 fn State.is_callers(self, card_id: Str, tx: Tx) -> Bool {

@@ -2,7 +2,8 @@
 // would notice if a rule were weakened or removed.
 
 // Aino is resting on peg 1, Eero is leaving peg 2, and Ilta has lent peg 3 to Timo. Pia is due the
-// permanent place, and Olli the winter. Each account's id is the same as its card's.
+// permanent place, and Olli has been rung about the winter. Each account's id is the same as its
+// card's.
 fn sample_book() -> State {
   reply_by = time.date(Moment.epoch())
   var book = State { season: Season { year: 2026, is_first: false, reply_by, message: "" } }
@@ -18,7 +19,12 @@ fn sample_book() -> State {
   book.tickets.insert("timo", Ticket { applied_on: reply_by, serial: "3" })
   book.pegs.insert((2026, 3), Peg { holder: "ilta", choice: :rest })
   force_loan(edit book, 3, "timo")
+  book.phone_calls.insert((2026, "olli", "winter"), call_ending(:thinking))
   book
+}
+
+fn call_ending(outcome: Outcome) -> PhoneCall {
+  PhoneCall { outcome, tries: 1, at: Moment.epoch() }
 }
 
 // Lends a peg without any of the mutations' checks.
@@ -117,7 +123,7 @@ test "the past is never rewritten" {
   expect broken_by("secretary", book => book.pegs.put((year, 9), Peg {})).contains("rewritten")
   expect broken_by("secretary", book => book.loans.put(("pia", year), Loan { peg: 1 }))
     .contains("rewritten")
-  no = PhoneCall { outcome: :declined, tries: 1, at: now }
+  no = call_ending(:declined)
   expect broken_by("secretary", book => book.phone_calls.put((year, "pia", "winter"), no))
     .contains("rewritten")
 }
@@ -174,9 +180,30 @@ test "only the secretary can answer an offer or end a loan for someone else" {
   ended = Peg { holder: "ilta", choice: :rest, was_lent: true }
   expect broken_by("timo", book => book.pegs.put((2026, 3), ended)) == ""
   expect broken_by("ilta", book => book.pegs.put((2026, 3), ended)).contains("end a loan")
-  no = PhoneCall { outcome: :declined, tries: 1, at: Moment.epoch() }
+  no = call_ending(:declined)
   expect broken_by("olli", book => book.phone_calls.put((2026, "pia", "permanent"), no))
     .contains("answer an offer")
+}
+
+test "a swimmer only answers once they've been rung" {
+  var book = sample_book()
+  book.phone_calls.remove((2026, "olli", "winter"))
+  expect broken_in(book, "olli", after => force_loan(edit after, 1, "olli")).contains("been rung")
+  expect broken_in(book, "pia", after => force_gift(edit after, 2, "pia")).contains("been rung")
+  key = (2026, "pia", "permanent")
+  call = call_ending(:thinking)
+  expect broken_in(book, "pia", after => after.phone_calls.put(key, call)).contains("been rung")
+  book.phone_calls.put(key, call)
+  expect broken_in(book, "pia", after => force_gift(edit after, 2, "pia")) == ""
+}
+
+test "only the secretary can undo a no" {
+  key = (2026, "olli", "winter")
+  expect broken_by("olli", book => book.phone_calls.put(key, call_ending(:declined))) == ""
+  var book = sample_book()
+  book.phone_calls.put(key, call_ending(each(:declined, :passed_over)))
+  expect broken_in(book, "secretary", after => after.phone_calls.remove(key)) == ""
+  expect broken_in(book, "olli", after => after.phone_calls.remove(key)).contains("undo a no")
 }
 
 test "a new season keeps every member's peg" {
@@ -275,7 +302,7 @@ test "a day's applicants are in the order of entry" {
 }
 
 test "nobody is dropped from the list along with some other change" {
-  no = PhoneCall { outcome: :passed_over, tries: 1, at: now }
+  no = call_ending(:passed_over)
   other_change = each("season", "no", "answer", "withdrawal")
   broken = broken_by("secretary", book => {
     book.tickets.remove(each("timo", "pia"))
