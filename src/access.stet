@@ -36,6 +36,8 @@ pub fn may_see_names(db: State, user: User) -> Bool {
 
 // The seasons that a user may look at, from the newest. Only the secretary can look back.
 pub fn visible_years(db: State, user: User) -> List<Int> {
+  claim user.role >= 1 or every year in result { year == db.year() }
+
   var years = List<Int>(), year = db.year()
   while db.pegs.count_under(year) > 0 and (years.is_empty() or is_secretary(user)) {
     years.push(year)

@@ -1,0 +1,136 @@
+// Proves that no query tells a swimmer what they may not see. Each function asks, changes a secret,
+// and asks again. Nothing calls them, and `stet prove` proves them.
+import server/backend { Now, User }
+import server/private_rows { Private }
+import ./access
+import ./account
+import ./cards { CardPage }
+import ./hut { Hut }
+import ./seasons { Calendar }
+import ./state { Card, Contact, Note, State, UserName }
+
+// The queries that read the book and don't take `Staff`. Add a case for each new one.
+pub type Question = my_name | calendar | my_card | hut(year: Int?)
+
+type Reply = name(Text) | calendar(Calendar) | card(CardPage?) | hut(Hut)
+type Outcome<E> = replied(Reply) | refused(E)
+
+fn reply_to(db: State, user: User, now: Now, question: Question) -> Reply {
+  match question {
+    :my_name => :name(account.my_name(user, db))
+    :calendar => :calendar(seasons.current(user, now, db))
+    :my_card => :card(cards.mine(user, db))
+    :hut(year) => :hut(hut.in_season(user, db, year))
+  }
+}
+
+// A refusal could give a secret away too.
+fn outcome<E>(ask: fn() -> Reply fails E) -> Outcome<E> {
+  :replied(ask() catch refusal { return :refused(refusal) })
+}
+
+// A contact has a phone number, an address and the secretary's note.
+pub fn hides_others_contacts(
+  edit db: State,
+  user: User,
+  now: Now,
+  question: Question,
+  id: Text,
+  contact: Contact,
+) -> ProofOnly<Bool> fails nothing {
+  claim result
+
+  if user.role >= 1 or db.cards.get(id)?.account_id == user.id { return proof_only(true) }
+  before = outcome(() => reply_to(db, user, now, question))
+  db.contacts.put(id, Private(id, contact))
+  after = outcome(() => reply_to(db, user, now, question))
+  proof_only(identical(before, after))
+}
+
+// The secretary's note is hidden even from the person whom it's about.
+pub fn hides_own_note(
+  edit db: State,
+  user: User,
+  now: Now,
+  question: Question,
+  id: Text,
+  note: Note,
+) -> ProofOnly<Bool> fails nothing {
+  claim result
+
+  if user.role >= 1 { return proof_only(true) }
+  own = access.contact(db, user, id) catch _ { return proof_only(true) }
+  before = outcome(() => reply_to(db, user, now, question))
+  db.contacts.put(id, Private(id, Contact { ..copy own, note }))
+  own_after = access.contact(db, user, id) catch _ { return proof_only(false) }
+  prove identical(own_after, own)
+  after = outcome(() => reply_to(db, user, now, question))
+  prove if question is :my_card { identical(before, after) }
+  proof_only(identical(before, after))
+}
+
+// Someone who isn't on a peg this season learns no name but their own.
+pub fn hides_names(
+  edit db: State,
+  user: User,
+  now: Now,
+  question: Question,
+  id: Text,
+  name: UserName,
+) -> ProofOnly<Bool> fails nothing {
+  claim result
+
+  card = db.cards.get(id) else return proof_only(true)
+  if user.role >= 1 or card.account_id == user.id or is_on_a_peg(db, user) {
+    return proof_only(true)
+  }
+
+  before = outcome(() => reply_to(db, user, now, question))
+  (own, sees_names) = (access.own_card_id(db, user), access.may_see_names(db, user))
+  prove own != id and not sees_names
+  db.cards.put(id, Card { ..card, name })
+  (own_after, sees_names_after) = (access.own_card_id(db, user), access.may_see_names(db, user))
+  prove own_after == own and not sees_names_after
+  after = outcome(() => reply_to(db, user, now, question))
+  prove if question is :hut(_) { identical(before, after) }
+  prove if question is :my_card { identical(before, after) }
+  proof_only(identical(before, after))
+}
+
+// Not even those who use the hut learn the name of someone who isn't on a peg this season.
+pub fn hides_applicants_names(
+  edit db: State,
+  user: User,
+  now: Now,
+  question: Question,
+  id: Text,
+  name: UserName,
+) -> ProofOnly<Bool> fails nothing {
+  claim result
+
+  card = db.cards.get(id) else return proof_only(true)
+  is_in_the_hut = db.current_pegs().any(((_, peg)) => peg.holder == id or peg.borrower == id)
+  if user.role >= 1 or card.account_id == user.id or is_in_the_hut { return proof_only(true) }
+  before = outcome(() => reply_to(db, user, now, question))
+  (own, sees_names) = (access.own_card_id(db, user), access.may_see_names(db, user))
+  db.cards.put(id, Card { ..card, name })
+  (own_after, sees_names_after) = (access.own_card_id(db, user), access.may_see_names(db, user))
+  prove own != id and own_after == own and sees_names_after == sees_names
+  if own is some(own_id) {
+    (held, borrowed) = (db.held_peg(own_id), db.borrowed_peg(own_id))
+    prove held?.1.borrower != id and borrowed?.1.holder != id
+  }
+
+  after = outcome(() => reply_to(db, user, now, question))
+  prove if question is :hut(_) { identical(before, after) }
+  prove if question is :my_card { identical(before, after) }
+  proof_only(identical(before, after))
+}
+
+// This doesn't call `may_see_names`, or a slip there would change the rule too.
+fn is_on_a_peg(db: State, user: User) -> Bool {
+  db.current_pegs().any(((_, peg)) => {
+    (peg.holder is some(id) and db.cards.get(id)?.account_id == user.id)
+      or (peg.borrower is some(id) and db.cards.get(id)?.account_id == user.id)
+  })
+}
