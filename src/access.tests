@@ -1,16 +1,21 @@
 import calls { Edit, ExportCall, Seen }
+import email { Email }
 import server/access_test { Customer }
 import server/scenarios { TestClient, anonymous }
 import server/two_worlds
 import ./account { joined, signed_in }
 import ./cards
-import ./club { Club, club_with_a_resting_member, day, details_for }
+import ./club { Club, club_with_a_resting_member, day, details_for, notice_for }
 import ./contacts { Details }
 import ./main { play }
 import ./offers { Offer }
 import ./people { invited }
 import ./renewals { Answer }
+import ./state { Phone }
 import ./waiting { Stake }
+import ./seasons
+import ./hut
+import ./reset
 
 // This fails if a user can see or change what's another's, or use what's only for staff. It finds
 // each export by itself, so keep it when you replace the example. If the app is meant to share
@@ -38,35 +43,105 @@ test "only staff can tell what a member's email address is" with scenarios {
       () => admin.post_call(Server.people.invite("Ann", "ann@example.com", :swimmer)),
       () => admin.post_call(Server.people.invite("Ann", "amy@example.com", :swimmer)),
     )
+    club = Club(1, ["Ann"])
+    for outsider in [bo, anonymous()] {
+      try_every_write(outsider, club.id("Ann"), details_for("Ann"))
+    }
   })
 }
 
-test "nobody but the secretary can tell what's in a note, or another's phone number"
+test "nobody but the secretary can tell what's in a note, or another's phone number or address"
     with scenarios {
   set_time_limit(5m)
-  is_note = each(true, false)
+  secret = each("note", "phone", "address")
   two_worlds.run(play, worlds => {
-    (club, newcomer) = (club_with_a_resting_member(), joined("newcomer"))
+    (club, newcomer) = (club_with_a_resting_member(), invited("newcomer").0)
     club.accept("Pia", :winter)
     saved = club.card("Pia").details
-    secrets = ["111", "222"].map(it => if is_note {
-      Details { ..saved, note: it }
-    } else {
-      Details { ..saved, phone: it }
+    secrets = ["111", "222"].map(it => match secret {
+      "note" => Details { ..saved, note: it }
+      "phone" => Details { ..saved, phone: it }
+      else => Details { ..saved, email: Email.read("{it}@example.com") }
     })
 
-    _ = worlds.secretly_either(
-      owner: club.secretary,
-      outsiders: [joined("aino"), joined(if is_note { "pia" } else { "olli" }), copy newcomer],
-      () => club.secretary.post_call(
-        Server.cards.update(club.id("Pia"), Edit.of(saved, secrets[0]))
-      ),
-      () => club.secretary.post_call(
-        Server.cards.update(club.id("Pia"), Edit.of(saved, secrets[1]))
-      ),
-    )
+    outsiders = [
+      joined("aino"),
+      joined(if secret == "note" { "pia" } else { "olli" }),
+      copy newcomer,
+    ]
+    secretly_rewrite(edit worlds, club, "Pia", secrets, outsiders)
     newcomer.send(Server.waiting.apply("111"))
+    for outsider in outsiders { try_every_write(outsider, club.id("Pia"), secrets[0]) }
   })
+}
+
+// Aino has lent her peg to Olli, and Timo is waiting. Pia has handed this winter back.
+test "someone who isn't on a peg can't tell anyone's name" with scenarios {
+  set_time_limit(5m)
+  name = each("Aino", "Olli", "Timo")
+  two_worlds.run(play, worlds => {
+    var club = club_with_a_resting_member()
+    club.add_waiting(["Timo"])
+    club.accept("Pia", :winter)
+    club.secretary.send(Server.offers.hand_back(club.id("Pia"), 2026))
+    club.accept("Olli", :winter)
+    secrets = ["Ann", "Amy"].map(it => Details { ..details_for(name), name: it })
+    outsiders = [joined("pia"), joined("sanna"), invited("newcomer").0]
+    secretly_rewrite(edit worlds, club, name, secrets, outsiders)
+    for outsider in outsiders { try_every_write(outsider, club.id(name), secrets[0]) }
+  })
+}
+
+// Puts one of the two secrets on this person's card in each world.
+fn secretly_rewrite(
+  edit worlds: two_worlds.Worlds,
+  club: Club,
+  name: Str,
+  secrets: [Details],
+  outsiders: [TestClient],
+) {
+  (id, saved) = (club.id(name), club.card(name).details)
+  _ = worlds.secretly_either(
+    owner: club.secretary,
+    outsiders: outsiders,
+    () => club.secretary.post_call(Server.cards.update(id, Edit.of(saved, secrets[0]))),
+    () => club.secretary.post_call(Server.cards.update(id, Edit.of(saved, secrets[1]))),
+  )
+}
+
+// two_worlds can't make up the arguments of most writes. These aim at the card `id`, and `guess` is
+// what's on it in one of the worlds.
+fn try_every_write(outsider: TestClient, id: Str, guess: Details) {
+  (notice, offer) = (notice_for("2027-03-02"), Offer { year: 2026, id, kind: :winter })
+  stake = Stake { applied_on: day("2024-10-01") }
+
+  // If the card is their own, the writes will end its loan, so they look first.
+  _ = outsider.post_call(Server.cards.mine())
+  _ = outsider.post_call(Server.hut.in_season(none))
+
+  _ = outsider.post_call(Server.cards.update(id, Edit.of(guess, guess)))
+  _ = outsider.post_call(Server.cards.set_phone(id, Edit<Phone>.of(guess.phone, "333")))
+  _ = outsider.post_call(Server.renewals.add_member(guess))
+  _ = outsider.post_call(Server.waiting.add_applicant(guess, stake.applied_on))
+  _ = outsider.post_call(Server.seasons.update_notice(2026, Edit.of(notice, notice)))
+  for call in [
+    Server.hut.add_peg(2026),
+    Server.hut.take_down(2026, 1),
+    Server.offers.accept(offer),
+    Server.offers.decline(offer),
+    Server.offers.record_call(offer, :no_answer),
+    Server.offers.undo_no(offer),
+    Server.offers.hand_back(id, 2026),
+    Server.renewals.choose(id, Seen.of(Answer { year: 2026, choice: :rest }), :renew),
+    Server.reset.set_password("123456", "a-password"),
+    Server.seasons.open_first(2026, 2, notice),
+    Server.seasons.open_next(2027, notice),
+    Server.waiting.add_again(id),
+    Server.waiting.apply(guess.phone),
+    Server.waiting.withdraw(id, Seen.of(stake)),
+  ] {
+    _ = outsider.post_call(call)
+  }
 }
 
 // List what a lower role may use after `except`, so that a route that's added later is refused too.
