@@ -62,6 +62,18 @@ test "a leaver's peg stays up until its borrower has gone" {
   })
 }
 
+test "the largest hut takes no more pegs, and carries them all into the next season" {
+  set_time_limit(2m)
+  play(() => {
+    club = Club(500, ["Aino"])
+    expect club.secretary.send(Server.hut.add_peg(2026)) fails e
+      and e.message == "A hut has from 1 to 500 pegs."
+    club.open_next_season()
+    pegs = club.secretary.send(Server.hut.in_season(2027)).pegs
+    expect pegs.size == 500 and pegs.count(peg => peg.use is :free) == 499
+  })
+}
+
 test "the last peg stays up" {
   play(() => {
     expect Club(1, []).secretary.send(Server.hut.take_down(2026, 1)) fails e

@@ -1,8 +1,10 @@
 import tasks
 import server/scenarios { kill, start }
 import ./account { joined }
-import ./club { club_with_a_resting_member }
+import ./club { Club, club_with_a_resting_member }
 import ./main { play }
+import ./turns { Kind }
+import ./hut
 
 with scenarios
 
@@ -50,6 +52,24 @@ test "when a member and a borrower act together, exactly one of them gets the pe
       refusal = if place.choice is :renew { "has just gone" } else { "has already accepted" }
       expect replies.any(reply => reply.contains(refusal))
       expect (place.choice is :renew) != (place.borrower == "Pia")
+    })
+  })
+}
+
+// Nobody signs up here, so that each run is short and many more orders are tried.
+test "of three calls for one peg at the same moment, exactly one is accepted" {
+  play(() => {
+    var club = Club(1, ["Aino"])
+    club.add_waiting(["Pia"])
+    kind = each(Kind.winter, Kind.permanent)
+    club.choose("Aino", if kind is :winter { :rest } else { :leave })
+    accepting = Server.offers.accept(club.offer("Pia", kind))
+    racers = [copy accepting, club.choosing("Aino", :renew), accepting]
+    simulate(only: [], () => {
+      statuses = tasks.map_index(3, i => club.secretary.post_call(racers[i]).status())
+      expect statuses.sorted() == [200, 400, 400]
+      peg = club.secretary.send(Server.hut.in_season(none)).pegs[0]
+      expect (peg.borrower else peg.holder) == if statuses[1] == 200 { "Aino" } else { "Pia" }
     })
   })
 }

@@ -334,3 +334,12 @@ test "borrowers are on the list, and members aren't" {
 test "cards are never removed" {
   expect broken_by("secretary", book => book.cards.remove("aino")).contains("never removed")
 }
+
+test "nobody can have two pegs in a season" {
+  book = sample_book()
+  taken = each("aino", "timo")
+  as_member = Peg { holder: taken }
+  as_borrower = Peg { holder: "sanna", choice: :rest, borrower: taken, was_lent: true }
+  expect book.pegs.has_conflict((2026, 4), each(as_member, as_borrower))
+  expect not book.pegs.has_conflict((2027, 4), as_member)
+}
