@@ -21,91 +21,54 @@ pub State is saved_state.Stored {
     } = after
 
     keep_to_own_business(before, after, edit tx)
+    keep_the_seasons(before, after, edit tx)
+    keep_the_pegs(before, after, edit tx)
+    keep_the_list(before, after, edit tx)
 
-    kept_holders = tx.keeps_rule(
-      "a member only loses their peg by choosing to leave",
-      holders_stay(before, after),
-    )
-    proved require kept_holders
-
-    kept_order = tx.keeps_rule("people on the list never change places", order_stays(before, after))
-    proved require kept_order
-
-    kept_lent = tx.keeps_rule(
-      "a lent peg can't be taken back that season",
-      lent_pegs_stay_lent(before, after),
-    )
-    proved require kept_lent
-
-    kept_resting = tx.keeps_rule(
-      "only a resting member's free peg is lent",
-      only_resting_pegs_are_lent(before, after),
-    )
-    proved require kept_resting
-
-    kept_positions =
-      tx.keeps_rule("borrowing changes nobody's position", borrowing_leaves_the_list(before, after))
-    proved require kept_positions
-
-    kept_past = tx.keeps_rule("the past is never rewritten", past_is_fixed(before, after))
-    proved require kept_past
-
-    kept_seasons =
-      tx.keeps_rule("seasons open one after another", seasons_go_in_order(before, after, tx.now))
-    proved require kept_seasons
-
-    kept_members =
-      tx.keeps_rule("a new season keeps every member's peg", members_carry_over(before, after))
-    proved require kept_members
-
-    kept_fresh = tx.keeps_rule(
-      "a new season starts with no leavers, answers or loans",
-      seasons_start_afresh(before, after),
-    )
-    proved require kept_fresh
-
-    kept_turns = tx.keeps_rule(
-      "a place only goes to someone whose turn it is",
-      places_go_in_turn(before, after),
-    )
-    proved require kept_turns
-
-    kept_counted =
-      tx.keeps_rule("each borrowed winter is counted once", loans_are_counted(before, after))
-    proved require kept_counted
-
-    kept_real = tx.keeps_rule("only a real loan is recorded", loans_are_real(before, after))
-    proved require kept_real
-
-    kept_winters =
-      tx.keeps_rule("a borrower keeps their winter", borrowers_keep_their_winters(before, after))
-    proved require kept_winters
-
-    kept_dates = tx.keeps_rule(
-      "only the secretary can date someone ahead of the list's end",
-      tickets_are_dated_fairly(before, after, tx),
-    )
-    proved require kept_dates
-
-    kept_standing = tx.keeps_rule(
-      "someone only comes off the list by withdrawing or by taking a peg",
-      nobody_is_dropped(before, after),
-    )
-    proved require kept_standing
-
-    kept_cards = tx.keeps_rule("cards are never removed", cards_stay(before, after))
+    // Keep a `proved require` in this function. With none, the prover asks that those in the
+    // helpers hold of any two States, and not just of what the mutations do.
+    cards_stay = after.cards.all_changes(before.cards, (_, _, card) => card is not none)
+    kept_cards = tx.keeps_rule("cards are never removed", cards_stay)
     proved require kept_cards
-
-    tx.guard_rule("a day's applicants are in the order of entry", serials_go_up(before, after))
-    tx.guard_rule("borrowers are on the list, and members aren't", list_fits_the_hut(before, after))
   }
 }
 
-fn holders_stay(before: State, after: State) -> Bool {
-  after.pegs.all_changes(before.pegs, (_, old_peg, new_peg) => {
-    was = old_peg else return true
-    was.holder is none or was.choice is :leave or new_peg?.holder == was.holder
-  })
+// ## Seasons
+
+fn keep_the_seasons(before: State, after: State, edit tx: Tx) {
+  kept_past = tx.keeps_rule("the past is never rewritten", past_is_fixed(before, after))
+  proved require kept_past
+
+  kept_seasons =
+    tx.keeps_rule("seasons open one after another", seasons_go_in_order(before, after, tx.now))
+  proved require kept_seasons
+
+  kept_members =
+    tx.keeps_rule("a new season keeps every member's peg", members_carry_over(before, after))
+  proved require kept_members
+
+  kept_fresh = tx.keeps_rule(
+    "a new season starts with no leavers, answers or loans",
+    seasons_start_afresh(before, after),
+  )
+  proved require kept_fresh
+}
+
+fn past_is_fixed(before: State, after: State) -> Bool {
+  // The change that opens a season may only add pegs, and only to the new one.
+  after.pegs.all_changes(before.pegs, (key, _, _) => key.0 == after.year())
+    and after.pegs.all_changes(before.pegs, (key, was, _) => was is none or key.0 == before.year())
+    and after.phone_calls.all_changes(before.phone_calls, (key, _, _) => key.0 == after.year())
+    and after.loans.all_changes(before.loans, (key, _, _) => key.1 == after.year())
+    and after.loans.all_old_rows(before.loans, _ => false)
+}
+
+// `is_first` lets members be copied in, so it's never set again.
+fn seasons_go_in_order(before: State, after: State, now: Moment) -> Bool {
+  season = after.season else return before.season is none
+  was = before.season else return season.is_first and season.year <= day_of(now).year
+  if season.year == was.year { return season.is_first == was.is_first }
+  season.year - 1 == was.year and not season.is_first and season.year <= day_of(now).year
 }
 
 fn members_carry_over(before: State, after: State) -> Bool {
@@ -123,16 +86,44 @@ fn seasons_start_afresh(before: State, after: State) -> Bool {
   })
 }
 
-// `is_first` lets members be copied in, so it's never set again.
-fn seasons_go_in_order(before: State, after: State, now: Moment) -> Bool {
-  season = after.season else return before.season is none
-  was = before.season else return season.is_first and season.year <= day_of(now).year
-  if season.year == was.year { return season.is_first == was.is_first }
-  season.year - 1 == was.year and not season.is_first and season.year <= day_of(now).year
+// ## Pegs and loans
+
+fn keep_the_pegs(before: State, after: State, edit tx: Tx) {
+  kept_holders =
+    tx.keeps_rule("a member only loses their peg by choosing to leave", holders_stay(before, after))
+  proved require kept_holders
+
+  kept_lent =
+    tx.keeps_rule("a lent peg can't be taken back that season", lent_pegs_stay_lent(before, after))
+  proved require kept_lent
+
+  kept_resting = tx.keeps_rule(
+    "only a resting member's free peg is lent",
+    only_resting_pegs_are_lent(before, after),
+  )
+  proved require kept_resting
+
+  kept_turns =
+    tx.keeps_rule("a place only goes to someone whose turn it is", places_go_in_turn(before, after))
+  proved require kept_turns
+
+  kept_counted =
+    tx.keeps_rule("each borrowed winter is counted once", loans_are_counted(before, after))
+  proved require kept_counted
+
+  kept_real = tx.keeps_rule("only a real loan is recorded", loans_are_real(before, after))
+  proved require kept_real
+
+  kept_winters =
+    tx.keeps_rule("a borrower keeps their winter", borrowers_keep_their_winters(before, after))
+  proved require kept_winters
 }
 
-fn order_stays(before: State, after: State) -> Bool {
-  after.tickets.all_changes(before.tickets, (_, was, ticket) => was is none or ticket is none)
+fn holders_stay(before: State, after: State) -> Bool {
+  after.pegs.all_changes(before.pegs, (_, old_peg, new_peg) => {
+    was = old_peg else return true
+    was.holder is none or was.choice is :leave or new_peg?.holder == was.holder
+  })
 }
 
 fn lent_pegs_stay_lent(before: State, after: State) -> Bool {
@@ -151,19 +142,6 @@ fn only_resting_pegs_are_lent(before: State, after: State) -> Bool {
   after.pegs.all_changes(before.pegs, (_, was, peg) => {
     new_borrower(was, peg) is none or (was?.choice == :rest and was?.borrower is none)
   })
-}
-
-fn borrowing_leaves_the_list(before: State, after: State) -> Bool {
-  after.pegs.all_changes(before.pegs, (_, was, peg) => new_borrower(was, peg) is none)
-    or after.tickets.all_changes(before.tickets, (_, _, _) => false)
-}
-
-fn past_is_fixed(before: State, after: State) -> Bool {
-  after.pegs.all_changes(before.pegs, (key, _, _) => key.0 == after.year())
-    and after.pegs.all_changes(before.pegs, (key, was, _) => was is none or key.0 == before.year())
-    and after.phone_calls.all_changes(before.phone_calls, (key, _, _) => key.0 == after.year())
-    and after.loans.all_changes(before.loans, (key, _, _) => key.1 == after.year())
-    and after.loans.all_old_rows(before.loans, _ => false)
 }
 
 // The mutations ask `offers` too, so this rests on its claims.
@@ -211,6 +189,41 @@ fn borrowers_keep_their_winters(before: State, after: State) -> Bool {
   })
 }
 
+// ## The waiting list
+
+fn keep_the_list(before: State, after: State, edit tx: Tx) {
+  kept_order = tx.keeps_rule("people on the list never change places", order_stays(before, after))
+  proved require kept_order
+
+  kept_positions =
+    tx.keeps_rule("borrowing changes nobody's position", borrowing_leaves_the_list(before, after))
+  proved require kept_positions
+
+  kept_dates = tx.keeps_rule(
+    "only the secretary can date someone ahead of the list's end",
+    tickets_are_dated_fairly(before, after, tx),
+  )
+  proved require kept_dates
+
+  kept_standing = tx.keeps_rule(
+    "someone only comes off the list by withdrawing or by taking a peg",
+    nobody_is_dropped(before, after),
+  )
+  proved require kept_standing
+
+  tx.guard_rule("a day's applicants are in the order of entry", serials_go_up(before, after))
+  tx.guard_rule("borrowers are on the list, and members aren't", list_fits_the_hut(before, after))
+}
+
+fn order_stays(before: State, after: State) -> Bool {
+  after.tickets.all_changes(before.tickets, (_, was, ticket) => was is none or ticket is none)
+}
+
+fn borrowing_leaves_the_list(before: State, after: State) -> Bool {
+  after.pegs.all_changes(before.pegs, (_, was, peg) => new_borrower(was, peg) is none)
+    or after.tickets.all_changes(before.tickets, (_, _, _) => false)
+}
+
 fn tickets_are_dated_fairly(before: State, after: State, tx: Tx) -> Bool {
   after.tickets.all_new_values(
     before.tickets,
@@ -220,16 +233,6 @@ fn tickets_are_dated_fairly(before: State, after: State, tx: Tx) -> Bool {
       is_at_the_end = day >= day_of(tx.now) and others.all(((_, other)) => other.applied_on <= day)
       has_come = day <= day_of(tx.now) or others.any(((_, other)) => other.applied_on == day)
       has_come and (is_at_the_end or tx.role >= Role.secretary.rank())
-    },
-  )
-}
-
-fn serials_go_up(before: State, after: State) -> Bool {
-  after.tickets.all_new_values(
-    before.tickets,
-    ticket => ticket.serial,
-    serial => {
-      before.tickets.all().values().all(other => other.serial < serial)
     },
   )
 }
@@ -248,6 +251,14 @@ fn nobody_is_dropped(before: State, after: State) -> Bool {
   })
 }
 
+fn serials_go_up(before: State, after: State) -> Bool {
+  after.tickets.all_new_values(
+    before.tickets,
+    ticket => ticket.serial,
+    serial => before.tickets.all().values().all(other => other.serial < serial),
+  )
+}
+
 fn list_fits_the_hut(before: State, after: State) -> Bool {
   by_peg = after.pegs.all_changes(before.pegs, (_, _, peg) => {
     (if peg?.holder is some(member) { not after.tickets.has(member) } else { true })
@@ -257,8 +268,4 @@ fn list_fits_the_hut(before: State, after: State) -> Bool {
   by_peg and after.tickets.all_changes(before.tickets, (id, _, ticket) => {
     if ticket is none { after.borrowed_peg(id) is none } else { after.held_peg(id) is none }
   })
-}
-
-fn cards_stay(before: State, after: State) -> Bool {
-  after.cards.all_changes(before.cards, (_, _, card) => card is not none)
 }
