@@ -19,12 +19,15 @@ A place is a numbered peg in the hut. Everyone in the book has a card, whether o
 3. Once a borrower has accepted, the member can't take their peg back that season. If both act together, only one of them gets it.
 4. A member only loses their peg by choosing to leave. Resting never costs it.
 5. Borrowing a winter never changes anyone's position on the waiting list.
-6. The people on the waiting list never change places with each other.
+6. The people on the waiting list never change places with each other. Someone only comes off it by withdrawing or by taking a permanent place, and only the secretary can put someone anywhere but at its end.
 7. Permanent places are offered in the order of the waiting list, even to someone who is borrowing.
 8. One-winter places are offered first to those who have never had one.
 9. There are never more offers than places, and a place only goes to someone whose turn it is. The one exception is copying in the club's existing members, in the book's first season.
 10. Only the member or the secretary can make a member's choice, and only the person or the secretary can take someone off the list or end their loan.
-11. Past seasons and the record of who has borrowed are never rewritten.
+11. Past seasons and the record of who has borrowed are never rewritten. That record has every winter that was lent, and no other.
+12. A peg isn't given away or taken down while a borrower is on it.
+13. Only the secretary changes the season, and it only moves forward by one.
+14. A borrower is always on the waiting list, and a member never is.
 
 ### Who may see and do what
 | Who | Sees | Does |
@@ -43,7 +46,7 @@ A place is a numbered peg in the hut. Everyone in the book has a card, whether o
 - An offer isn't a reservation. It's worked out afresh from the book, so it can go if a member takes their peg back or someone with a better claim turns up.
 - Someone who is due a permanent place isn't offered a winter as well, unless they turn the permanent one down.
 - No answer, or "thinking it over", keeps an offer open until the secretary passes the person over. That counts as a no. The secretary can undo either.
-- The peg that has been resting longest is lent first. A new member gets an empty peg before a leaver's.
+- The peg that has been resting longest is lent first. A new member gets an empty peg before a leaver's, and an earlier leaver's before a later one's.
 - A borrower who accepts a permanent place moves to it, and the borrowed peg can be lent again.
 - If a member leaves while their peg is lent, the borrower keeps the winter. The peg becomes a permanent place when the loan ends.
 - A winter that's handed back still counts as one borrowed, and nobody borrows twice in a season. Leaving the waiting list hands back a borrowed winter.

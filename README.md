@@ -7,29 +7,62 @@ An ice swimming club's renewal book. Each season, members renew, rest for a wint
 
 Sign in with that address, start the book, and copy in the members and the waiting list. Anyone can create an account, with a code that's mailed to them (`stet run` prints the mail), and gets the card that has their address. The secretary answers for those who never sign in. Admins appoint secretaries under Accounts, and can demote or disable each other. The tests and `--watch` need Node 22.15 or later.
 
-Start reading at src/turns.stet, which says whose turn it is. src/state.stet has the data, src/rules.stet how it may change, and src/access.stet who may see it. The page is in site/.
+Start reading at src/turns.stet, which says whose turn it is. src/state.stet has the data, src/rules.stet and src/own_business.stet how it may change, and src/access.stet who may see it. The page is in site/.
 
 ## What's proved
-For every change that the server can save:
+The proofs trust Stet's store, and say nothing of a call that panics.
+
+### Every change that the server can save
+These are in src/rules.stet and src/own_business.stet. They cover mutations that are added later, but not rows that were saved before a rule was.
+
+Pegs and loans:
 - Only a resting member's peg is lent, and only while it has no borrower.
-- Once a peg has been lent, its member can't take it back that season.
-- Within a season, a member only loses their peg after their answer is "leave".
-- A change that lends a peg leaves the waiting list exactly as it was, and nobody's entry on the list is ever edited.
-- Past seasons' pegs and the record of borrowed winters are never edited or removed.
+- Once a peg has been lent, its member can't take it back that season. It's only marked as lent when someone borrows it.
+- A member only loses their peg after their answer is "leave", and otherwise has the same one next season.
+- A peg isn't given away or taken down while a borrower is on it, and its member's answer never ends the loan.
+- A place only goes to someone who has an offer of that kind. The exception is a new card in the book's first season.
+- A borrowed winter is recorded exactly when a peg is lent, for that borrower and that peg. Nobody borrows twice in a season.
 
 The first two rest on checks in src/peg.stet that run on every call.
 
-For `share_out`, which turns a line of people and the numbers of free places into offers:
-- Permanent places go to the first in line who want one, whoever has borrowed.
-- Winters go to first-timers before past borrowers, and otherwise in the line's order. None is left over while someone with no offer wants one.
-- There are never more offers than places.
+The waiting list:
+- Nobody's entry is ever edited, and lending a peg or handing one back leaves the list exactly as it was.
+- Nobody comes off the list when a season opens, a no is recorded, another person's answer is saved, or someone else joins or leaves. A change that only removes one person and ends their loan counts as their withdrawal, and it's only tested that no other mutation makes one.
+- A swimmer's own entry is never dated before today, or before anyone on the list. No entry is dated after both today and the last on the list.
 
-Building that line from the book and counting the free places are only tested.
+Seasons:
+- Seasons open one after another, and none before the year that it starts in. A new one has no leavers, answers or loans.
+- Pegs, calls and loans are only written in the current season. The record of a borrowed winter is never edited or removed, and no card is removed.
+
+Who may act:
+- Only the secretary changes the season, adds or takes down a peg, records a call or undoes a no.
+- Only the secretary changes someone else's card, choice, entry on the list or loan, or answers their offer. A swimmer can only answer their own once they've been rung.
+
+A card counts as a swimmer's own if it's tied to their account, and the rules let them take one that's tied to nobody. That they only get the card with their address is only tested.
+
+### Whose turn it is
+`State.offers` is proved against src/fairness.stet, which reads the saved rows without the code's helpers:
+- An offer only goes to someone who is waiting and hasn't turned that kind of place down this season.
+- Permanent places go by the day of applying and then by serial number, whoever has borrowed.
+- Winters go to those who have never borrowed in any season before those who have, and otherwise in the same order. Someone who is offered a permanent place isn't offered a winter.
+- There are never more offers than free places of that kind, and none is left over while someone who could be offered it has no offer that's as good.
+
+That the call sheet and people's own pages show those offers is only tested.
+
+### What a swimmer can see
+src/privacy.stet proves that these make no difference to what a swimmer's queries return or refuse:
+- Another person's phone number, address or note, and the secretary's note on their own card.
+- The name on anyone else's card, if either of the two isn't on a peg this season.
+
+That covers the four queries that read the book and aren't only for the secretary, which that file lists by hand. It doesn't cover mutations' replies, the names and addresses of accounts, or how long a reply takes.
 
 ## What's checked or only tested
-The server checks on every change that a place only goes to someone whose turn it is, that nobody has two pegs, that a new season keeps the peg of every member who isn't leaving, and that only the secretary acts for someone else. Those aren't proved.
+The server checks on every change that nobody has two pegs, that borrowers are on the waiting list and members aren't, and that serial numbers go up in the order of entry. Those aren't proved.
 
-Everything else is only tested, including who sees what, a member and a borrower acting at once, old screens, lost replies, crashes, and all of the page.
+Everything else is only tested:
+- A server that refused everything would keep the rules above. So src/model.tests plays random steps over many winters, as the secretary, and the server has to accept and show just what a plain book does. That includes which peg each person gets.
+- src/access.tests checks that the secretary's calls refuse everyone else. It also changes a name, a note, a phone number or an address, and has outsiders try every read and write to see if they can tell.
+- Scenes cover a member and a borrower acting at once, old screens, lost replies, crashes, a clock that's set back, and all of the page.
 
 ## Stet's parts
 The page uses the starter's look, data_table, dialog, toasts, tabs, menus, avatar and icons. It leaves out sortable, since nobody may reorder the waiting list, and combobox, since people are found by the tables' search. Every button has words and there are few commands, so it has no tooltips or shortcuts.
