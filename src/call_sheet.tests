@@ -43,6 +43,20 @@ test "the secretary rings down the sheet, which follows each answer" {
   })
 }
 
+test "a first-timer is rung about a winter before a past borrower who has waited longer" {
+  play(() => {
+    var club = Club(2, ["Aino", "Eero"])
+    club.add_waiting(["Pia", "Olli"])
+    club.choose("Aino", :rest)
+    club.accept("Pia", :winter)
+    club.open_next_season()
+    for name in ["Aino", "Eero"] { club.choose(name, :rest) }
+    tab = club.secretary.open_tab("/calls")
+    expect tab.is_visible("Winter 2027–28. Ring each list from the top.")
+    expect names_due(tab) == ("", "Olli Pia")
+  })
+}
+
 test "missed calls are counted, and a place that nobody wants is shown as spare" {
   play(() => {
     tab = club_with_a_resting_member().secretary.open_tab("/calls")
