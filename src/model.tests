@@ -171,7 +171,13 @@ fn Both.accepts(self, call: ExportCall<()>) -> Bool {
 
 fn Both.compare(self) {
   sheet = @club.secretary.send(Server.call_sheet.current())
-  expect sheet.due.map(call => (call.name, call.offer.kind)) == @book.offers()
+
+  // The secretary rings each list from the top, so that has to be the order of dealing.
+  for kind in Kind.all {
+    expect sheet.due.filter(call => call.offer.kind == kind).map(call => (call.name, kind))
+      == @book.offers().filter(it => it.1 == kind)
+  }
+
   expect sheet.free.permanent == @book.hooks.count(hook => hook.is_free())
   expect sheet.free.winter == @book.hooks.count(hook => hook.is_spare())
   expect sheet.said_no.map(call => (call.name, call.offer.kind))

@@ -34,7 +34,7 @@ pub fn PlainBook.members(self) -> List<Text> { @hooks.filter_map(hook => hook.me
 pub fn PlainBook.borrowers(self) -> List<Text> { @hooks.filter_map(hook => hook.borrower) }
 pub fn PlainBook.winters_of(self, name: Str) -> Int { @winters.count(((who, _)) => who == name) }
 
-// Deals out the places one at a time, and returns the offers in the order of the list.
+// Deals out the places one at a time, and returns the offers in that order.
 pub fn PlainBook.offers(self) -> List<(Text, Kind)> {
   var due = Map<Text, Kind>()
   for _ in @hooks.filter(hook => hook.is_free()) {
@@ -51,7 +51,7 @@ pub fn PlainBook.offers(self) -> List<(Text, Kind)> {
     due[name] = :winter
   }
 
-  @waiting().filter_map(name => some((Text(name), try due.get(name))))
+  due.map((name, kind) => (Text(name), kind))
 }
 
 pub fn PlainBook.choose(edit self, name: Str, choice: Choice) -> Bool {
