@@ -44,6 +44,7 @@ A place is a numbered peg in the hut. Everyone in the book has a card, whether o
 - A member can change their answer, even from leaving, until someone else accepts their peg, it's taken down, or the next season opens.
 - The reply date is a reminder, and a late answer still counts. It can't be set to a day that has passed. Days are those of Finland.
 - An offer isn't a reservation. It's worked out afresh from the book, so it can go if a member takes their peg back or someone with a better claim turns up.
+- Each list on the call sheet starts with the best claim, so a past borrower is below every first-timer who is due a winter.
 - Someone who is due a permanent place isn't offered a winter as well, unless they turn the permanent one down.
 - No answer, or "thinking it over", keeps an offer open until the secretary passes the person over. That counts as a no. The secretary can undo either.
 - The peg that has been resting longest is lent first. A new member gets an empty peg before a leaver's, and an earlier leaver's before a later one's.
