@@ -5,6 +5,7 @@ import ./account { joined }
 import ./club { Club, club_with_a_resting_member, details_for }
 import ./main { play }
 import ./people { invited }
+import ./hut
 
 with scenarios
 
@@ -56,6 +57,23 @@ test "a full hut takes no more members" {
     club = Club(1, ["Aino"])
     expect club.secretary.send(Server.renewals.add_member(details_for("Eero"))) fails e
       and e.message == "Every peg is taken. Add one to the hut first."
+  })
+}
+
+test "nobody is copied in onto a leaver's peg, which is for whoever has waited longest" {
+  play(() => {
+    var club = Club(1, ["Aino"])
+    club.add_waiting(["Pia"])
+    club.choose("Aino", :leave)
+    club.ring("Pia", :permanent, :thinking)
+    expect club.secretary.send(Server.renewals.add_member(details_for("Eero"))) fails e
+      and e.message == "Every peg is taken. Add one to the hut first."
+
+    club.secretary.send(Server.hut.add_peg(2026))
+    eero = club.secretary.send(Server.renewals.add_member(details_for("Eero")))
+    expect club.secretary.send(Server.cards.one(eero)).place?.peg == 2
+    club.accept("Pia", :permanent)
+    expect club.card("Pia").place?.peg == 1
   })
 }
 
