@@ -153,7 +153,12 @@ fn places_go_in_turn(before: State, after: State) -> Bool {
 
     holder = peg?.holder else return true
     had_it_already = before.pegs.get((before.year(), key.1))?.holder == holder
-    is_copied_in = before.season?.is_first == true and not before.cards.has(holder)
+
+    // A peg that someone is leaving can't have been another member's in the old book.
+    is_copied_in = before.season?.is_first == true
+      and not before.cards.has(holder)
+      and was is some(empty)
+      and empty.holder is none
     had_it_already or is_copied_in or before.offers().get(holder) == :permanent
   })
 }

@@ -136,6 +136,19 @@ test "a place only goes to someone whose turn it is" {
     .contains("whose turn")
 }
 
+test "a member is only copied in onto an empty peg, in the book's first season" {
+  (is_first, number) = (each(true, false), each(2, 4, 5))
+  var book = sample_book()
+  book.season = Season { ..book.open_season(), is_first }
+  book.pegs.insert((2026, 4), Peg {})
+  broken = broken_in(book, "secretary", after => {
+    after.cards.insert("jussi", Card { name: "Someone" })
+    after.pegs.put((2026, number), Peg { holder: "jussi" })
+  })
+
+  expect if is_first and number == 4 { broken == "" } else { broken.contains("whose turn") }
+}
+
 test "each borrowed winter is counted" {
   broken = broken_by("secretary", book => {
     force_loan(edit book, 1, "olli")
