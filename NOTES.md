@@ -22,7 +22,7 @@ A place is a numbered peg in the hut. Everyone in the book has a card, whether o
 6. The people on the waiting list never change places with each other. Someone only comes off it by withdrawing or by taking a permanent place, and only the secretary can put someone anywhere but at its end.
 7. Permanent places are offered in the order of the waiting list, even to someone who is borrowing.
 8. One-winter places are offered first to those who have never had one.
-9. There are never more offers than places, and a place only goes to someone whose turn it is. The one exception is copying in the club's existing members, in the book's first season.
+9. There are never more offers than places, and a place only goes to someone whose turn it is. The one exception is copying in the club's existing members onto empty pegs, in the book's first season.
 10. Only the member or the secretary can make a member's choice, and only the person or the secretary can take someone off the list or end their loan.
 11. Past seasons and the record of who has borrowed are never rewritten. That record has every winter that was lent, and no other.
 12. A peg isn't given away or taken down while a borrower is on it.

@@ -20,7 +20,7 @@ Pegs and loans:
 - Once a peg has been lent, its member can't take it back that season. It's only marked as lent when someone borrows it.
 - A member only loses their peg after their answer is "leave", and otherwise has the same one next season.
 - A peg isn't given away or taken down while a borrower is on it, and its member's answer never ends the loan.
-- A place only goes to someone who has an offer of that kind. The exception is a new card in the book's first season.
+- A place only goes to someone who has an offer of that kind. The exception is a new card on an empty peg, in the book's first season.
 - A borrowed winter is recorded exactly when a peg is lent, for that borrower and that peg. Nobody borrows twice in a season.
 
 The first two rest on checks in src/peg.stet that run on every call.

@@ -48,8 +48,8 @@ export mutation add_member(_staff: Staff, edit db: State, edit tx: Tx, details: 
     fail calls.invalid("After the book's first season, new members come from the waiting list.")
   }
 
-  (key, peg) =
-    db.peg_to_give() else fail calls.invalid("Every peg is taken. Add one to the hut first.")
+  (key, peg) = db.current_pegs().first_where(((_, it)) => it.holder is none)
+    else fail calls.invalid("Every peg is taken. Add one to the hut first.")
   id = add_card(edit db, edit tx, details)
   db.pegs.put(key, peg.given_to(id))
   id

@@ -17,7 +17,7 @@ pub view NewMemberDialog(on.close) {
     >
       <hgroup>
         <h2>"A member from the old book"</h2>
-        <p>"They get the first free peg, so go in the order of the pegs."</p>
+        <p>"They get the first empty peg, so go in the order of the pegs."</p>
       </hgroup>
       <NewCardFields/>
       <AddButtons on.close={on.close()}/>
