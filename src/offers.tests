@@ -1,8 +1,9 @@
 import tasks
-import server/scenarios { kill, start }
+import server/scenarios { kill, move_clock, start }
 import ./account { joined }
 import ./club { Club, club_with_a_resting_member }
 import ./main { play }
+import ./peg { Choice }
 import ./turns { Kind }
 import ./hut
 
@@ -130,5 +131,20 @@ test "the peg that has rested longest is lent first" {
     club.choose("Aino", :rest)
     club.accept("Pia", :winter)
     expect club.card("Eero").place?.borrower == "Pia"
+  })
+}
+
+// The store's time stands still through the shorter step, so both answers come at the same moment.
+test "the peg that was offered first goes first, even if the clock has been set back since" {
+  play(() => {
+    var club = Club(2, ["Aino", "Eero"])
+    club.add_waiting(["Pia"])
+    (choice, kind) = each((Choice.rest, Kind.winter), (Choice.leave, Kind.permanent))
+    club.choose("Eero", choice)
+    move_clock(each(-30s, -1h))
+    club.choose("Aino", choice)
+    club.accept("Pia", kind)
+    club.choose("Aino", :renew)
+    expect club.card("Aino").place?.choice == :renew
   })
 }

@@ -54,6 +54,20 @@ test "nobody gets ahead by applying after the server's clock has been set back" 
   })
 }
 
+test "nobody gets ahead by ringing the secretary after the clock has been set back" with test_tabs {
+  play(() => {
+    club = Club(1, [])
+    joined("pia").send(Server.waiting.apply("040 1"))
+    move_clock(-48h)
+    joined("olli").send(Server.waiting.apply("040 2"))
+    tab = club.secretary.open_tab("/book?show=waiting")
+    tab.click("Add an applicant")
+    tab.type("Full name", "Sanna")
+    tab.click("Add the card")
+    expect club.line() == ["pia", "olli", "Sanna"]
+  })
+}
+
 test "someone who comes back starts at the end, and nobody is listed twice or as a member" {
   play(() => {
     var club = Club(1, ["Aino"])
