@@ -32,15 +32,17 @@ type Deed =
   | withdraw
   | come_back
   | apply(years_ago: u8)
+  | apply_now
   | add_peg
   | take_down
   | next_season
+  | set_clock_back
 
 // Resting and saying yes come up most, so that there are soon past borrowers on the list.
 const deeds: List<Deed> = List.filled(6, Deed.choose(:rest)) + List.filled(6, Deed.yes) + [
   :choose(:leave), :choose(:renew), :choose(:undecided), :no, :no, :missed_call, :undo_no,
-  :hand_back, :withdraw, :come_back, :come_back, :apply(0), :apply(2), :apply(9), :add_peg,
-  :take_down, :next_season, :next_season,
+  :hand_back, :withdraw, :come_back, :come_back, :apply(0), :apply(2), :apply(9), :apply_now,
+  :add_peg, :take_down, :next_season, :next_season, :set_clock_back,
 ]
 
 test "the server agrees with a plain book over many winters" (seed: u64) {
@@ -115,11 +117,16 @@ fn Both.take_step(edit self, step: Step) {
       stake = Stake { applied_on, is_borrowing: @book.borrowers().has(name) }
       expect @accepts(Server.waiting.withdraw(id, Seen.of(stake))) == @book.withdraw(name)
     }
-    :come_back => expect @accepts(Server.waiting.add_again(id)) == @book.join(name, today)
+    :come_back => expect @accepts(Server.waiting.add_again(id)) == @book.join_now(name, today)
     :apply(years_ago) => {
       (newcomer, since) = ("New{@club.ids.size}", "{today.year - years_ago}-01-01")
       @club.add_waiting([newcomer], since: since)
       expect @book.join(newcomer, day(since))
+    }
+    :apply_now => {
+      newcomer = "New{@club.ids.size}"
+      @club.add_waiting([newcomer], since: "{today}")
+      expect @book.join_now(newcomer, today)
     }
     :add_peg => {
       expect @accepts(Server.hut.add_peg(year))
@@ -135,6 +142,7 @@ fn Both.take_step(edit self, step: Step) {
       move_clock(scenarios.day * 365)
       @club.secretary = signed_in("admin")
     }
+    :set_clock_back => move_clock(-scenarios.day)
   }
 
   @compare()

@@ -71,6 +71,12 @@ pub fn PlainBook.join(edit self, name: Str, day: time.Date) -> Bool {
   true
 }
 
+// Whoever applies now comes last, whatever the calendar says.
+pub fn PlainBook.join_now(edit self, name: Str, today: time.Date) -> Bool {
+  last_day = @line.last()?.1 else today
+  @join(name, if last_day > today { last_day } else { today })
+}
+
 pub fn PlainBook.withdraw(edit self, name: Str) -> Bool {
   at = @waiting().find(name) else return false
   @line.remove(at)

@@ -229,6 +229,7 @@ fn borrowing_leaves_the_list(before: State, after: State) -> Bool {
     or after.tickets.all_changes(before.tickets, (_, _, _) => false)
 }
 
+// Even the secretary needs an earlier day to put someone ahead, since the clock may have gone back.
 fn tickets_are_dated_fairly(before: State, after: State, tx: Tx) -> Bool {
   after.tickets.all_new_values(
     before.tickets,
@@ -237,7 +238,8 @@ fn tickets_are_dated_fairly(before: State, after: State, tx: Tx) -> Bool {
       others = before.tickets.all().to_list()
       is_at_the_end = day >= day_of(tx.now) and others.all(((_, other)) => other.applied_on <= day)
       has_come = day <= day_of(tx.now) or others.any(((_, other)) => other.applied_on == day)
-      has_come and (is_at_the_end or tx.role >= Role.secretary.rank())
+      is_backdated = day < day_of(tx.now) and tx.role >= Role.secretary.rank()
+      has_come and (is_at_the_end or is_backdated)
     },
   )
 }

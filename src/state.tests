@@ -305,8 +305,9 @@ test "only the secretary can date someone ahead of the list's end" {
 test "the list's end is after today if the clock has been set back" {
   var book = sample_book()
   book.tickets.put("timo", Ticket { applied_on: time.date(now + 48h), serial: "3" })
-  expect broken_by_joining(copy book, "sanna", "2028-03-03") == ""
-  expect broken_by_joining(book, "sanna", each("2028-03-01", "2028-03-04")).contains("date someone")
+  anyone = each("sanna", "secretary")
+  expect broken_by_joining(copy book, anyone, "2028-03-03") == ""
+  expect broken_by_joining(book, anyone, each("2028-03-01", "2028-03-04")).contains("date someone")
 }
 
 test "a day's applicants are in the order of entry" {
