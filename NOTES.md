@@ -9,7 +9,7 @@ The brief is silent on these. Each has the answer that the app gives today.
 - **May a member rest several winters running?** Yes. The secretary can look back at earlier winters in the hut.
 - **Do winters borrowed before the book was started count?** No. Everyone who is copied in starts as a first-timer.
 - **What if a member never answers?** They keep their peg, and it's offered to nobody. The secretary is shown whom to chase.
-- **What day does an applicant get if the server's clock has been set back?** That of the last person on the list, if it's later than today. Their date can then be wrong, but they can't get ahead of anyone.
+- **What day does an applicant get if the server's clock has been set back?** That of the last person on the list, if it's later than today. Their date can then be wrong, but they can't get ahead of anyone unless the secretary types an earlier day than today.
 
 ## Rules that always hold
 A place is a numbered peg in the hut. Everyone in the book has a card, whether or not they have an account.
@@ -19,7 +19,7 @@ A place is a numbered peg in the hut. Everyone in the book has a card, whether o
 3. Once a borrower has accepted, the member can't take their peg back that season. If both act together, only one of them gets it.
 4. A member only loses their peg by choosing to leave. Resting never costs it.
 5. Borrowing a winter never changes anyone's position on the waiting list.
-6. The people on the waiting list never change places with each other. Someone only comes off it by withdrawing or by taking a permanent place, and only the secretary can put someone anywhere but at its end.
+6. The people on the waiting list never change places with each other. Someone only comes off it by withdrawing or by taking a permanent place, and only the secretary can put someone anywhere but at its end, by giving a day that has passed.
 7. Permanent places are offered in the order of the waiting list, even to someone who is borrowing.
 8. One-winter places are offered first to those who have never had one.
 9. There are never more offers than places, and a place only goes to someone whose turn it is. The one exception is copying in the club's existing members onto empty pegs, in the book's first season.
@@ -47,7 +47,7 @@ A place is a numbered peg in the hut. Everyone in the book has a card, whether o
 - Each list on the call sheet starts with the best claim, so a past borrower is below every first-timer who is due a winter.
 - Someone who is due a permanent place isn't offered a winter as well, unless they turn the permanent one down.
 - No answer, or "thinking it over", keeps an offer open until the secretary passes the person over. That counts as a no. The secretary can undo either.
-- The peg that has been resting longest is lent first. A new member gets an empty peg before a leaver's, and an earlier leaver's before a later one's.
+- The peg that has been resting longest is lent first. A new member gets an empty peg before a leaver's, and an earlier leaver's before a later one's. Both go by the order of the answers, whatever the clock says.
 - A borrower who accepts a permanent place moves to it, and the borrowed peg can be lent again.
 - If a member leaves while their peg is lent, the borrower keeps the winter. The peg becomes a permanent place when the loan ends.
 - A winter that's handed back still counts as one borrowed, and nobody borrows twice in a season. Leaving the waiting list hands back a borrowed winter.

@@ -28,7 +28,7 @@ The first two rest on checks in src/peg.stet that run on every call.
 The waiting list:
 - Nobody's entry is ever edited, and lending a peg or handing one back leaves the list exactly as it was.
 - Nobody comes off the list when a season opens, a no is recorded, another person's answer is saved, or someone else joins or leaves. A change that only removes one person and ends their loan counts as their withdrawal, and it's only tested that no other mutation makes one.
-- A swimmer's own entry is never dated before today, or before anyone on the list. No entry is dated after both today and the last on the list.
+- A new entry is never dated before today, or before anyone on the list, unless the secretary gives a day that has passed. No entry is dated after both today and the last on the list.
 
 Seasons:
 - Seasons open one after another, and none before the year that it starts in. A new one has no leavers, answers or loans.
@@ -60,7 +60,7 @@ That covers the four queries that read the book and aren't only for the secretar
 The server checks on every change that nobody has two pegs, that borrowers are on the waiting list and members aren't, and that serial numbers go up in the order of entry. Those aren't proved.
 
 Everything else is only tested:
-- A server that refused everything would keep the rules above. So src/model.tests plays random steps over many winters, as the secretary, and the server has to accept and show just what a plain book does. That includes which peg each person gets.
+- A server that refused everything would keep the rules above. So src/model.tests plays random steps over many winters, as the secretary and with a clock that sometimes goes back, and the server has to accept and show just what a plain book does. That includes which peg each person gets, and the order of the call sheet.
 - src/access.tests checks that the secretary's calls refuse everyone else. It also changes a name, a note, a phone number or an address, and has outsiders try every read and write to see if they can tell.
 - Scenes cover a member and a borrower acting at once, old screens, lost replies, crashes, a clock that's set back, and all of the page.
 

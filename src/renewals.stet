@@ -69,11 +69,18 @@ export mutation choose(
   _ = access.card(db, user, id)
   (key, saved) = db.held_peg(id) else fail calls.invalid("This card doesn't have a peg any more.")
   var peg = saved
-  if not peg.choose(choice, tx.now) {
+  if not peg.choose(choice, moment_after_all_answers(db, tx.now)) {
     fail calls.invalid("A borrower has already accepted this peg. It comes back next season.")
   }
 
   seen.check_unchanged(Answer { year: key.0, choice: saved.choice })
   if choice == saved.choice { return }
   db.pegs.put(key, peg)
+}
+
+// Pegs go in the order of their members' answers. This is now, unless the server's clock has stood
+// still or been set back since the last one.
+fn moment_after_all_answers(db: State, now: Moment) -> Moment {
+  latest = db.current_pegs().map(((_, peg)) => peg.chosen_at).max() else return now
+  if latest < now { now } else { latest + 1ms }
 }

@@ -112,12 +112,14 @@ export mutation add_applicant(
   details: Details,
   applied_on: time.Date,
 ) -> Text {
-  if applied_on > day_of(tx.now) {
+  today = day_of(tx.now)
+  if applied_on > today {
     fail calls.invalid("That day hasn't come yet.", field: "applied_on")
   }
 
   id = add_card(edit db, edit tx, details)
-  add_ticket(edit db, edit tx, id, applied_on)
+  day = if applied_on == today { day_at_the_end(db, tx.now) } else { applied_on }
+  add_ticket(edit db, edit tx, id, day)
   id
 }
 
