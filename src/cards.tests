@@ -1,7 +1,7 @@
 import email { Email }
 import test_tabs { BrowserTab, css }
-import server/scenarios
-import ./account { joined }
+import server/scenarios { start }
+import ./account { joined, signed_in }
 import ./club { Club, club_with_a_resting_member, details_for }
 import ./main { play }
 import ./people { invited }
@@ -24,6 +24,14 @@ test "a card belongs to the account with its address, whichever came first" {
     }
 
     expect joined("stranger").send(Server.cards.mine()) is none
+  })
+}
+
+test "a member who is made an admin by the server's settings gets their card" {
+  play(() => {
+    club = Club(1, ["Aino"])
+    start(["ADMIN_EMAIL=Aino@example.com"])
+    expect signed_in("aino").send(Server.cards.mine())?.id == club.id("Aino")
   })
 }
 
