@@ -24,6 +24,7 @@ pub State is saved_state.Stored {
     keep_the_seasons(before, after, edit tx)
     keep_the_pegs(before, after, edit tx)
     keep_the_list(before, after, edit tx)
+    keep_cards_with_their_owners(before, after, edit tx)
 
     // Keep a `proved require` in this function. With none, the prover asks that those in the
     // helpers hold of any two States, and not just of what the mutations do.
@@ -275,4 +276,28 @@ fn list_fits_the_hut(before: State, after: State) -> Bool {
   by_peg and after.tickets.all_changes(before.tickets, (id, _, ticket) => {
     if ticket is none { after.borrowed_peg(id) is none } else { after.held_peg(id) is none }
   })
+}
+
+// ## Cards and accounts
+
+fn keep_cards_with_their_owners(before: State, after: State, edit tx: Tx) {
+  is_rightful = after.cards.all_changes(before.cards, (id, was, card) => {
+    account_id = card?.account_id else return true
+    was?.account_id == account_id or card_meant_for(after, tx, account_id) == id
+  })
+
+  tx.guard_rule("a card only goes to the account with its address", is_rightful)
+
+  // Every account is saved with its name.
+  is_handed_over = after.names.all_changes(before.names, (account_id, _, _) => {
+    id = card_meant_for(after, tx, account_id) else return true
+    after.cards.get(id)?.account_id == account_id
+  })
+
+  tx.guard_rule("a new account gets the card with its address", is_handed_over)
+}
+
+fn card_meant_for(book: State, tx: Tx, account_id: Str) -> Text? {
+  account = try tx.members.get(account_id)
+  access.card_with_email(book, try Email.read(account.name))
 }

@@ -11,6 +11,7 @@ import server/members
 import server/private_rows { Private }
 import server/saved_state { Tx }
 import server/store
+import ./access
 import ./club_time { day_of }
 import ./peg { Peg }
 import ./roles { Role }

@@ -68,6 +68,20 @@ test "only the secretary can change someone else's card" {
   expect broken_by("mal", book => book.cards.put("aino", stolen)).contains("else's card")
 }
 
+test "a card that has no account can't go to one without its address" {
+  var book = sample_book()
+  book.cards.put("aino", Card { name: "Aino" })
+  book.contacts.put("aino", Private("aino", Contact {
+    phone: "1",
+    email: Email.read("aino@example.com"),
+    note: "",
+  }))
+
+  taken = Card { name: "Aino", account_id: "mal" }
+  expect broken_in(book, each("mal", "secretary"), after => after.cards.put("aino", taken))
+    .contains("only goes to the account")
+}
+
 test "only the member or the secretary can make a member's choice" {
   leaving = Peg { holder: "aino", choice: :leave }
   expect broken_by(each("aino", "secretary"), book => book.pegs.put((2026, 1), leaving)) == ""
