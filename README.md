@@ -38,7 +38,7 @@ Who may act:
 - Only the secretary changes the season, adds or takes down a peg, records a call or undoes a no.
 - Only the secretary changes someone else's card, choice, entry on the list or loan, or answers their offer. A swimmer can only answer their own once they've been rung.
 
-A card counts as a swimmer's own if it's tied to their account, and the rules let them take one that's tied to nobody. That they only get the card with their address is only tested.
+A card counts as a swimmer's own if it's tied to their account. That it's the right card is checked, and not proved.
 
 ### Whose turn it is
 `State.offers` is proved against src/fairness.stet, which reads the saved rows without the code's helpers:
@@ -57,7 +57,7 @@ src/privacy.stet proves that these make no difference to what a swimmer's querie
 That covers the four queries that read the book and aren't only for the secretary, which that file lists by hand. It doesn't cover mutations' replies, the names and addresses of accounts, or how long a reply takes.
 
 ## What's checked or only tested
-The server checks on every change that nobody has two pegs, that borrowers are on the waiting list and members aren't, and that serial numbers go up in the order of entry. Those aren't proved.
+The server checks on every change that nobody has two pegs, that borrowers are on the waiting list and members aren't, and that serial numbers go up in the order of entry. It also checks that a card is only given to the account with its address, and that a new account gets the card that was waiting for it. Those aren't proved. That a card follows when the secretary writes or corrects its address is only tested.
 
 Everything else is only tested:
 - A server that refused everything would keep the rules above. So src/model.tests plays random steps over many winters, as the secretary and with a clock that sometimes goes back, and the server has to accept and show just what a plain book does. That includes which peg each person gets, and the order of the call sheet.
