@@ -36,7 +36,7 @@ spec fn State.is_current_peg(self, key: PegKey, peg: Peg) -> Bool {
 }
 
 pub fn State.held_peg(self, card_id: Str) -> (PegKey, Peg)? {
-  claim if result is some((key, peg)) { @is_current_peg(key, peg) }
+  claim if result is some((key, peg)) { @is_current_peg(key, peg) and peg.holder == card_id }
 
   @pegs.find(it => it.holder, (@year(), card_id))
 }
@@ -71,7 +71,7 @@ pub fn State.waiting_line(self) -> List<(Text, Ticket)> {
 }
 
 pub fn State.borrowed_peg(self, card_id: Str) -> (PegKey, Peg)? {
-  claim if result is some((key, peg)) { @is_current_peg(key, peg) }
+  claim if result is some((key, peg)) { @is_current_peg(key, peg) and peg.borrower == card_id }
 
   @pegs.find(it => it.borrower, (@year(), card_id))
 }
