@@ -26,8 +26,8 @@ Pegs and loans:
 The first two rest on checks in src/peg.stet that run on every call.
 
 The waiting list:
-- Nobody's entry is ever edited, and lending a peg or handing one back leaves the list exactly as it was.
-- Nobody comes off the list when a season opens, a no is recorded, another person's answer is saved, or someone else joins or leaves. A change that only removes one person and ends their loan counts as their withdrawal, and it's only tested that no other mutation makes one.
+- Nobody's entry is ever edited, and lending a peg leaves the list exactly as it was. So does handing a winter back, though that's a claim on `hand_back` alone.
+- Nobody comes off the list when a season opens, a no is recorded, another person's answer is saved, or someone else joins or leaves. Another change that removes one person counts as their withdrawal, even if it also edits a card or undoes a no. It's only tested that no other mutation makes one.
 - A new entry is never dated before today, or before anyone on the list, unless the secretary gives a day that has passed. No entry is dated after both today and the last on the list.
 
 Seasons:
@@ -36,7 +36,9 @@ Seasons:
 
 Who may act:
 - Only the secretary changes the season, adds or takes down a peg, records a call or undoes a no.
-- Only the secretary changes someone else's card, choice, entry on the list or loan, or answers their offer. A swimmer can only answer their own once they've been rung.
+- Only the secretary changes someone else's card, choice, entry on the list or loan, or answers their offer. A swimmer can only answer their own once they've been rung about that kind of place this season.
+
+The rules can't tell what the secretary meant. That their change saves only the answer that they gave, and ends only the loan that they meant to, is only tested.
 
 A card counts as a swimmer's own if it's tied to their account. That it's the right card is checked, and not proved.
 
