@@ -3,13 +3,19 @@
 ## Open questions
 The brief is silent on these. Each has the answer that the app gives today.
 
+- **May someone accept while a person with a better claim is still thinking?** Yes, if there's a place for each. If a member then takes their peg back, the one who was still thinking goes without, even for a permanent place. Likewise, someone who is due a permanent place can end up with nothing if the winters are lent and the leaver then stays. The alternatives are to take answers strictly in turn, or to hold a peg once someone has been rung about it.
+- **Can a slip by the secretary be undone?** Not a recorded yes, a removal from the list or a wrong day of applying. A new card with the right day restores a position, but not the record of winters borrowed. The alternative is a correction that the book records.
+- **May the next season be opened while this winter is under way?** Yes, from 1 January, after a warning. That ends every loan and can't be undone, so renewals can't be collected while borrowers still swim. The alternative is an earliest day, such as 1 May.
+- **Who checks that an applicant is new?** Only the secretary, by eye. A second email address gets a second card at the end of the list, which counts as a first-timer and so gets a winter before past borrowers. The alternative is for the secretary to approve applications.
+- **Does a call cover a later place of the same kind?** Yes, all season. Someone whose offer went can accept the next one that they're due without being rung again, even a peg that was added for copying in a member. The alternative is a new call for each offer.
+- **When does copying in end?** With the first season. Until then, the secretary can put a new card on any empty peg, even one that's on offer. After that, a forgotten member has to go through the list.
 - **May a member have their place back if the borrower stops using it?** No. The brief says "once a borrower has accepted", so the peg is lent to the next person instead. That also holds if the secretary recorded the acceptance by mistake.
 - **What does saying no to a permanent place cost?** Nothing. The person keeps their position, and isn't offered that kind of place again until next season.
-- **Who is next for a winter, once everyone has had one?** Whoever has waited longest, however many winters they've had.
+- **Who is next for a winter, once everyone has had one?** Whoever has waited longest, however many winters they've had, so one person can get it every year. The alternative is whoever has had fewest.
 - **May a member rest several winters running?** Yes. The secretary can look back at earlier winters in the hut.
-- **Do winters borrowed before the book was started count?** No. Everyone who is copied in starts as a first-timer.
+- **Do winters borrowed before the book was started count?** No. Everyone who is copied in starts as a first-timer, so one who borrowed on paper can go before one who never has. The alternative is a tick on the applicant's form.
 - **What if a member never answers?** They keep their peg, and it's offered to nobody. The secretary is shown whom to chase.
-- **What day does an applicant get if the server's clock has been set back?** That of the last person on the list, if it's later than today. Their date can then be wrong, but they can't get ahead of anyone unless the secretary types an earlier day than today.
+- **What day does an applicant get if the server's clock has been set back?** That of the last person on the list, if it's later than today. Their date can then be wrong, but they can't get ahead of anyone unless the secretary types an earlier day than today. After a clock has run far ahead, such a day goes before all who have that wrong date, and the dates can't be corrected.
 
 ## Rules that always hold
 A place is a numbered peg in the hut. Everyone in the book has a card, whether or not they have an account.
@@ -54,4 +60,4 @@ A place is a numbered peg in the hut. Everyone in the book has a card, whether o
 - The list is in order of the day of applying, and then of entry. Only the secretary can give an earlier day, and nobody a later one than today or the last on the list. Someone who comes back starts at the end.
 - Seasons open one after another, and none before the calendar year that it starts in. Opening one ends every loan.
 - The hut has 1 to 500 pegs. The secretary can add one, or take down one that's free for a new member.
-- A card belongs to the account that has its email address, so no two cards share an address.
+- A card belongs to the account that has its email address, so no two cards share an address. A card can't hold an address with letters such as ä, so the secretary answers for someone who has no other.
