@@ -4,6 +4,7 @@ import email { Email }
 import time
 import server/scenarios { TestClient }
 import ./account { signed_in }
+import ./call_sheet
 import ./cards { CardPage }
 import ./contacts { Details }
 import ./offers { Offer }
@@ -80,6 +81,20 @@ pub fn club_with_a_resting_member() -> Club {
   club.add_waiting(["Pia", "Olli", "Sanna"])
   club.choose("Aino", :rest)
   club
+}
+
+// Maija, Olli and Riitta have pegs 1 to 3, and Aino, Eero and Pia are waiting.
+pub fn club_of_three(leavers: [Str] = []) -> Club {
+  var club = Club(3, ["Maija", "Olli", "Riitta"])
+  club.add_waiting(["Aino", "Eero", "Pia"])
+  for name in leavers { club.choose(name, :leave) }
+  club
+}
+
+// The names on the call sheet for one kind of place, from the top.
+pub fn Club.due(self, kind: Kind) -> List<Text> {
+  sheet = @secretary.send(Server.call_sheet.current())
+  sheet.due.filter(call => call.offer.kind == kind).map(call => call.name)
 }
 
 pub fn Club.open_next_season(self) {
