@@ -3,7 +3,6 @@
 ## Open questions
 The brief is silent on these. Each has the answer that the app gives today.
 
-- **May someone accept while a person with a better claim is still thinking?** Yes, if there's a place for each. If a member then takes their peg back, the one who was still thinking goes without, even for a permanent place. Likewise, someone who is due a permanent place can end up with nothing if the winters are lent and the leaver then stays. The alternatives are to take answers strictly in turn, or to hold a peg once someone has been rung about it.
 - **Can a slip by the secretary be undone?** Not a recorded yes, a removal from the list or a wrong day of applying. A new card with the right day restores a position, but not the record of winters borrowed. The alternative is a correction that the book records.
 - **May the next season be opened while this winter is under way?** Yes, from 1 January, after a warning. That ends every loan and can't be undone, so renewals can't be collected while borrowers still swim. The alternative is an earliest day, such as 1 May.
 - **Who checks that an applicant is new?** Only the secretary, by eye. A second email address gets a second card at the end of the list, which counts as a first-timer and so gets a winter before past borrowers. The alternative is for the secretary to approve applications.
@@ -34,6 +33,7 @@ A place is a numbered peg in the hut. Everyone in the book has a card, whether o
 12. A peg isn't given away or taken down while a borrower is on it.
 13. Only the secretary changes the season, and it only moves forward by one.
 14. A borrower is always on the waiting list, and a member never is.
+15. A leaver's change of mind never takes a permanent place from someone who has been rung about it, and nobody accepts one past a person who is due one and hasn't been rung.
 
 ### Who may see and do what
 | Who | Sees | Does |
@@ -47,9 +47,11 @@ A place is a numbered peg in the hut. Everyone in the book has a card, whether o
 | An admin | The same | Also gives out roles |
 
 ## Other rules
-- A member can change their answer, even from leaving, until someone else accepts their peg, it's taken down, or the next season opens.
+- A member can change their answer, even from leaving, until someone else accepts their peg, it's taken down, or the next season opens. But a leaver's change is refused while it would take away a held offer, whoever enters it. Their page says which applies, and names nobody.
+- A permanent offer is held once the secretary records "Didn't pick up" or "Wants to think it over". The hold ends when that person accepts, says no, is passed over or withdraws. Someone who withdraws and comes back has to be rung about a permanent place again.
+- Someone may accept a permanent place while those ahead are still thinking. If one who is due hasn't been rung, the secretary is told whom to ring first, and a swimmer is told to wait for the secretary.
 - The reply date is a reminder, and a late answer still counts. It can't be set to a day that has passed. Days are those of Finland.
-- An offer isn't a reservation. It's worked out afresh from the book, so it can go if a member takes their peg back or someone with a better claim turns up.
+- Offers are worked out afresh from the book. One that isn't held can go if a member takes their peg back, and a winter is never held. Even a held one can go if the secretary undoes a no, backdates an applicant, takes down a peg or copies a member onto it.
 - Each list on the call sheet starts with the best claim, so a past borrower is below every first-timer who is due a winter.
 - Someone who is due a permanent place isn't offered a winter as well, unless they turn the permanent one down.
 - No answer, or "thinking it over", keeps an offer open until the secretary passes the person over. That counts as a no. The secretary can undo either.

@@ -9,6 +9,7 @@ import ./main { play }
 import ./peg { Choice }
 import ./plain_book { Hook, PlainBook }
 import ./renewals { Answer }
+import ./state { Outcome }
 import ./turns { Kind }
 import ./waiting { Stake }
 import ./seasons
@@ -45,19 +46,49 @@ const deeds: List<Deed> = List.filled(6, Deed.choose(:rest)) + List.filled(6, De
   :add_peg, :take_down, :next_season, :next_season, :set_clock_back,
 ]
 
-test "the server agrees with a plain book over many winters" (seed: u64) {
-  set_time_limit(2m)
+fn draw_steps(seed: u64, mix: [Deed]) -> List<Step> {
   var dice = random.new(seed)
-  steps = List.filled_by(80, _ => Step {
-    deed: deeds[dice.below(deeds.size)],
+  List.filled_by(80, _ => Step {
+    deed: mix[dice.below(mix.size)],
     pick: u8(dice.below(256)),
     is_astray: dice.below(5) == 0,
   })
+}
 
+test "the server agrees with a plain book over many winters" (seed: u64) {
+  set_time_limit(2m)
+  steps = draw_steps(seed, deeds)
   play(() => {
     var both = Both()
     for step in steps { both.take_step(step) }
     for year, hooks in both.book.past { both.compare_hut(year, hooks) }
+  })
+}
+
+// Here members keep leaving and changing their minds while the secretary rings round.
+const wavering: List<Deed> = List.filled(6, Deed.choose(:leave)) + List.filled(6, Deed.missed_call) + [
+  :choose(:renew), :choose(:renew), :choose(:rest), :choose(:rest), :choose(:undecided), :yes, :yes,
+  :yes, :no, :undo_no, :hand_back, :withdraw, :come_back, :come_back, :apply(9), :apply_now,
+  :add_peg, :take_down,
+]
+
+test "someone who has been rung only loses a permanent offer by their own act or the secretary's" (seed: u64) {
+  set_time_limit(2m)
+  steps = draw_steps(seed, wavering)
+  play(() => {
+    var both = Both()
+    for step in steps {
+      (actor, _) = both.target_of(step)
+      sheet = both.club.secretary.send(Server.call_sheet.current())
+      both.take_step(step)
+      if step.deed is :undo_no | :apply(_) | :take_down { continue }
+      still_due = both.club.due(:permanent)
+      for call in sheet.due {
+        if call.offer.kind is :winter or call.last is none { continue }
+        has_answered = call.name == actor and step.deed is :yes | :no | :withdraw
+        expect has_answered or still_due.has(call.name)
+      }
+    }
   })
 }
 
@@ -107,8 +138,8 @@ fn Both.take_step(edit self, step: Step) {
       expect @accepts(saying_no) == @book.say_no(name, kind)
     }
     :missed_call => {
-      ringing = Server.offers.record_call(offer, :no_answer)
-      expect @accepts(ringing) == @book.offers().has((name, kind))
+      outcome = if step.pick < 128 { Outcome.no_answer } else { Outcome.thinking }
+      expect @accepts(Server.offers.record_call(offer, outcome)) == @book.leave_open(name, kind)
     }
     :undo_no => expect @accepts(Server.offers.undo_no(offer)) == @book.undo_no(name, kind)
     :hand_back => expect @accepts(Server.offers.hand_back(id, year)) == @book.hand_back(name)

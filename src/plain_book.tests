@@ -25,6 +25,7 @@ pub data PlainBook {
   line: List<(Text, time.Date)> = [],
   winters: List<(Text, Int)> = [],  // who has borrowed, and in which year
   noes: List<(Text, Kind)> = [],    // this season's
+  rung: List<Text> = [],            // those who owe an answer about a permanent place
   answers: Int = 0,
   past: Map<Int, List<Hook>> = Map(),
 }
@@ -54,10 +55,26 @@ pub fn PlainBook.offers(self) -> List<(Text, Kind)> {
   due.map((name, kind) => (Text(name), kind))
 }
 
+fn PlainBook.due_for_good(self) -> List<Text> {
+  @offers().filter(it => it.1 is :permanent).map(it => it.0)
+}
+
+pub fn PlainBook.held(self) -> List<Text> { @due_for_good().filter(name => @rung.has(name)) }
+
+// A free hook that goes costs the last of those who are due one, unless there's one to spare.
+pub fn PlainBook.is_held(self, hook: Hook) -> Bool {
+  due = @due_for_good()
+  hook.is_free()
+    and due.size == @hooks.count(it => it.is_free())
+    and due.last() is some(last)
+    and @rung.has(last)
+}
+
 pub fn PlainBook.choose(edit self, name: Str, choice: Choice) -> Bool {
   at = @hooks.find_where(hook => hook.member == name) else return false
   if @hooks[at].was_lent and choice is :renew | :undecided { return false }
   if @hooks[at].choice != choice {
+    if @is_held(@hooks[at]) { return false }
     @hooks[at] = Hook { ..@hooks[at], choice, answered: @answers }
   }
 
@@ -80,6 +97,7 @@ pub fn PlainBook.join_now(edit self, name: Str, today: time.Date) -> Bool {
 pub fn PlainBook.withdraw(edit self, name: Str) -> Bool {
   at = @waiting().find(name) else return false
   @line.remove(at)
+  @rung.retain(it => it != name)
   _ = @hand_back(name)
   true
 }
@@ -90,8 +108,16 @@ pub fn PlainBook.hand_back(edit self, name: Str) -> Bool {
   true
 }
 
+pub fn PlainBook.leave_open(edit self, name: Str, kind: Kind) -> Bool {
+  if not @offers().has((name, kind)) { return false }
+  if kind is :permanent { @rung.push(name) }
+  true
+}
+
 pub fn PlainBook.say_yes(edit self, name: Str, kind: Kind) -> Bool {
   if not @offers().has((name, kind)) { return false }
+  due = @due_for_good()
+  if due.find(name) is some(turn) and not due[..turn].all(it => @rung.has(it)) { return false }
   fitting = @hooks.filter(hook => if kind is :winter { hook.is_spare() } else { hook.is_free() })
   chosen = fitting.min_by(hook => hook.answered) else never
   at = @hooks.find(chosen) else never
@@ -109,6 +135,7 @@ pub fn PlainBook.say_yes(edit self, name: Str, kind: Kind) -> Bool {
 pub fn PlainBook.say_no(edit self, name: Str, kind: Kind) -> Bool {
   if not @offers().has((name, kind)) { return false }
   @noes.push((name, kind))
+  if kind is :permanent { @rung.retain(it => it != name) }
   true
 }
 
@@ -135,6 +162,7 @@ pub fn PlainBook.turn_the_page(edit self) {
   @past[@year] = @hooks
   @year += 1
   @noes.clear()
+  @rung.clear()
   for edit hook in @hooks {
     hook = Hook {
       number: hook.number,

@@ -23,6 +23,7 @@ pub State is saved_state.Stored {
     keep_to_own_business(before, after, edit tx)
     keep_the_seasons(before, after, edit tx)
     keep_the_pegs(before, after, edit tx)
+    keep_the_holds(before, after, edit tx)
     keep_the_list(before, after, edit tx)
     keep_cards_with_their_owners(before, after, edit tx)
 
@@ -192,6 +193,61 @@ fn borrowers_keep_their_winters(before: State, after: State) -> Bool {
     if was.borrower is none { return true }
     peg = new_peg else return false
     peg.holder == was.holder and (peg.borrower == was.borrower or peg.choice == was.choice)
+  })
+}
+
+// ## Held offers
+
+fn keep_the_holds(before: State, after: State, edit tx: Tx) {
+  kept_held =
+    tx.keeps_rule("a leaver can't take away a held offer", held_offers_stay(before, after))
+  proved require kept_held
+
+  kept_ahead = tx.keeps_rule(
+    "nobody takes a permanent place past someone who hasn't been rung",
+    those_ahead_were_rung(before, after),
+  )
+  proved require kept_ahead
+
+  kept_unheld =
+    tx.keeps_rule("nobody joins the list with a hold", newcomers_hold_nothing(before, after))
+  proved require kept_unheld
+}
+
+fn held_offers_stay(before: State, after: State) -> Bool {
+  no_leaver_stays = after.pegs.all_changes(before.pegs, (_, old_peg, new_peg) => {
+    (some(was), some(peg)) = (old_peg, new_peg) else return true
+    was.choice is not :leave or peg.holder != was.holder or peg.choice is :leave
+  })
+
+  if no_leaver_stays { return true }
+  still_offered = after.offers()
+  before.offers().all((id, kind) => {
+    kind is :winter
+      or not before.is_open_call((before.year(), id, Kind.permanent.name))
+      or still_offered.get(id) == :permanent
+  })
+}
+
+fn those_ahead_were_rung(before: State, after: State) -> Bool {
+  after.pegs.all_changes(before.pegs, (key, _, peg) => {
+    holder = peg?.holder else return true
+    had_it_already = before.pegs.get((before.year(), key.1))?.holder == holder
+    if had_it_already or not before.cards.has(holder) { return true }
+    own = before.tickets.get(holder) else return true
+    before.offers().all((id, kind) => {
+      other = before.tickets.get(id) else return true
+      kind is :winter
+        or (own.applied_on, own.serial[..]) <= (other.applied_on, other.serial[..])
+        or before.is_open_call((before.year(), id, Kind.permanent.name))
+    })
+  })
+}
+
+// A hold ends with a withdrawal, so coming back mustn't revive it.
+fn newcomers_hold_nothing(before: State, after: State) -> Bool {
+  after.tickets.all_changes(before.tickets, (id, was, _) => {
+    was is not none or not after.is_open_call((after.year(), id, Kind.permanent.name))
   })
 }
 

@@ -150,6 +150,26 @@ test "a place only goes to someone whose turn it is" {
     .contains("whose turn")
 }
 
+test "a leaver can't take away a held offer" {
+  var book = sample_book()
+  staying = Peg { holder: "eero", choice: each(:renew, :rest, :undecided) }
+  anyone = each("eero", "secretary")
+  expect broken_in(book, anyone, after => after.pegs.put((2026, 2), staying)) == ""
+  book.phone_calls.put((2026, "pia", "permanent"), call_ending(each(:no_answer, :thinking)))
+  expect broken_in(book, anyone, after => after.pegs.put((2026, 2), staying)).contains("held offer")
+  book.pegs.insert((2026, 4), Peg {})
+  expect broken_in(book, anyone, after => after.pegs.put((2026, 2), staying)) == ""
+}
+
+test "nobody takes a permanent place past someone who hasn't been rung" {
+  var book = sample_book()
+  book.pegs.insert((2026, 4), Peg {})
+  expect broken_in(book, "secretary", after => force_gift(edit after, 4, "olli"))
+    .contains("hasn't been rung")
+  book.phone_calls.put((2026, "pia", "permanent"), call_ending(each(:no_answer, :declined)))
+  expect broken_in(book, "secretary", after => force_gift(edit after, 4, "olli")) == ""
+}
+
 test "a member is only copied in onto an empty peg, in the book's first season" {
   (is_first, number) = (each(true, false), each(2, 4, 5))
   var book = sample_book()
@@ -322,6 +342,12 @@ test "the list's end is after today if the clock has been set back" {
   anyone = each("sanna", "secretary")
   expect broken_by_joining(copy book, anyone, "2028-03-03") == ""
   expect broken_by_joining(book, anyone, each("2028-03-01", "2028-03-04")).contains("date someone")
+}
+
+test "nobody joins the list with a hold" {
+  var book = sample_book()
+  book.phone_calls.put((2026, "sanna", "permanent"), call_ending(:thinking))
+  expect broken_by_joining(book, "secretary", "2028-03-01").contains("with a hold")
 }
 
 test "a day's applicants are in the order of entry" {
