@@ -60,6 +60,18 @@ pub fn check_may_answer(db: State, user: User, id: Str, kind: Kind) {
   }
 }
 
+// Only the secretary is told who it is that hasn't been.
+pub fn check_those_ahead_were_rung(db: State, user: User, id: Str) {
+  ahead = db.first_to_ring_before(id) else return
+  if is_secretary(user) {
+    fail calls.invalid(
+      "Ring {db.name_on(ahead)} first. They're ahead, and are due a permanent place too."
+    )
+  }
+
+  fail calls.invalid("Please wait for the secretary, who has to ring someone ahead of you first.")
+}
+
 // The note in it is blank for everyone but the secretary.
 pub fn contact(db: State, user: User, id: Str) -> Contact {
   claim if succeeds and user.role < 1 {

@@ -53,6 +53,19 @@ fn withdraw(club: Club, name: Str) {
   club.secretary.send(Server.waiting.withdraw(club.id(name), Seen.of(stake)))
 }
 
+test "a hold doesn't come back with someone who withdrew" {
+  play(() => {
+    var club = Club(1, ["Maija"])
+    club.add_waiting(["Aino"])
+    club.choose("Maija", :leave)
+    club.ring("Aino", :permanent, :thinking)
+    withdraw(club, "Aino")
+    joined("aino").send(Server.waiting.apply("040 1"))
+    expect club.due(:permanent) == ["Aino"]
+    club.choose("Maija", :renew)
+  })
+}
+
 test "one of two leavers can stay while only one offer is held" {
   play(() => {
     club = club_of_three(leavers: ["Maija", "Olli"])

@@ -180,3 +180,44 @@ pub fn State.offers(self) -> Map<Text, Kind> {
 
   offers
 }
+
+// ## Held offers
+
+// Whether the secretary has rung them about a permanent place, and is waiting for the answer. If
+// they're due one, it's then held.
+pub fn State.is_awaited(self, card_id: Str) -> Bool {
+  @last_call(card_id, :permanent)?.outcome is some(:no_answer | :thinking)
+}
+
+// Whether someone would lose a held offer if this leaver's peg were replaced with `kept`.
+pub fn State.breaks_a_hold(self, key: PegKey, kept: Peg) -> Bool {
+  var afterward = copy self
+
+  // allow(lost-edit): This is a dry run.
+  afterward.pegs.put(key, kept)
+  still_offered = afterward.offers()
+  @offers().any((id, kind) => {
+    kind is :permanent and @is_awaited(id) and still_offered.get(id) != :permanent
+  })
+}
+
+// The first of those ahead of this card who is due a permanent place and hasn't been rung about it.
+pub fn State.first_to_ring_before(self, card_id: Str) -> Text? {
+  claim if result is none {
+    every id, kind in @offers() {
+      if kind is :permanent and @goes_before(id, card_id, :permanent) { @is_awaited(id) }
+    }
+  }
+
+  (offered, line) = (@offers(), @waiting_line())
+  for at, (id, _) in line {
+    invariant every i in 0..at {
+      offered.get(line[i].0) != :permanent or @is_awaited(line[i].0)
+    }
+
+    if id == card_id { break }
+    if offered.get(id) == :permanent and not @is_awaited(id) { return id }
+  }
+
+  none
+}

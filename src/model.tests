@@ -66,13 +66,18 @@ test "the server agrees with a plain book over many winters" (seed: u64) {
 }
 
 // Here members keep leaving and changing their minds while the secretary rings round.
-const wavering: List<Deed> = List.filled(6, Deed.choose(:leave)) + List.filled(6, Deed.missed_call) + [
-  :choose(:renew), :choose(:renew), :choose(:rest), :choose(:rest), :choose(:undecided), :yes, :yes,
-  :yes, :no, :undo_no, :hand_back, :withdraw, :come_back, :come_back, :apply(9), :apply_now,
-  :add_peg, :take_down,
-]
+const wavering: List<Deed> = List.filled(6, Deed.choose(:leave))
+  + List.filled(6, Deed.missed_call)
+  + [
+    :choose(:renew), :choose(:renew), :choose(:rest), :choose(:rest), :choose(:undecided), :yes,
+    :yes,
+    :yes, :no, :undo_no, :hand_back, :withdraw, :come_back, :come_back, :apply(9), :apply_now,
+    :add_peg, :take_down,
+  ]
 
-test "someone who has been rung only loses a permanent offer by their own act or the secretary's" (seed: u64) {
+test "someone who has been rung only loses a permanent offer by their own act or the secretary's" (
+  seed: u64,
+) {
   set_time_limit(2m)
   steps = draw_steps(seed, wavering)
   play(() => {
@@ -231,6 +236,12 @@ fn Both.compare(self) {
 
   expect @club.secretary.send(Server.renewals.list()).map(row => (row.peg, row.choice))
     == @book.hooks.filter(hook => hook.member is not none).map(hook => (hook.number, hook.choice))
+  for hook in @book.hooks {
+    if hook.choice is :leave and hook.member is some(leaver) {
+      expect @club.card(leaver).place?.is_held == @book.is_held(hook)
+    }
+  }
+
   @compare_hut(@book.year, @book.hooks)
 }
 

@@ -14,7 +14,10 @@ export mutation accept(user: User, edit db: State, edit tx: Tx, offer: Offer) {
   access.check_may_answer(db, user, offer.id, offer.kind)
   check_stands(db, offer)
   match offer.kind {
-    :permanent => give_peg(edit db, tx, offer.id)
+    :permanent => {
+      access.check_those_ahead_were_rung(db, user, offer.id)
+      give_peg(edit db, tx, offer.id)
+    }
     :winter => lend_peg(edit db, offer.id)
   }
 

@@ -4,17 +4,28 @@ import fields
 import server/backend { Staff, Tx, User }
 import ./access
 import ./contacts { Details, add_card }
-import ./peg { Choice }
+import ./peg { Choice, Peg }
 import ./state { State }
 
-// A member's peg in one season. `borrower` is a name.
-pub data Place { year: Int, peg: Int, choice: Choice, borrower: Text?, was_lent: Bool }
+// A member's peg in one season. `borrower` is a name. A leaver can't change their answer while it
+// `is_held` for someone who has been rung.
+pub data Place {
+  year: Int,
+  peg: Int,
+  choice: Choice,
+  borrower: Text?,
+  was_lent: Bool,
+  is_held: Bool,
+}
 
 // Returns none for someone who isn't a member.
 pub fn place_of(db: State, id: Str) -> Place? {
   (key, peg) = try db.held_peg(id)
   borrower = peg.borrower.map(it => db.name_on(it))
-  Place { year: key.0, peg: key.1, choice: peg.choice, borrower, was_lent: peg.was_lent }
+
+  // Every other answer takes the same permanent place away, and resting is open to any leaver.
+  is_held = peg.choice is :leave and db.breaks_a_hold(key, Peg { ..peg, choice: :rest })
+  Place { year: key.0, peg: key.1, choice: peg.choice, borrower, was_lent: peg.was_lent, is_held }
 }
 
 pub data MemberRow {
@@ -66,6 +77,8 @@ export mutation choose(
   seen: Seen<Answer>,
   choice: Choice,
 ) {
+  claim if succeeds { state.held_offers_stay(old db, db) }
+
   _ = access.card(db, user, id)
   (key, saved) = db.held_peg(id) else fail calls.invalid("This card doesn't have a peg any more.")
   var peg = saved
@@ -75,6 +88,12 @@ export mutation choose(
 
   seen.check_unchanged(Answer { year: key.0, choice: saved.choice })
   if choice == saved.choice { return }
+  if saved.choice is :leave and db.breaks_a_hold(key, peg) {
+    fail calls.invalid(
+      "This peg is held for someone who has been rung about it, so the answer can't change."
+    )
+  }
+
   db.pegs.put(key, peg)
 }
 

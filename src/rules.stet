@@ -214,13 +214,13 @@ fn keep_the_holds(before: State, after: State, edit tx: Tx) {
   proved require kept_unheld
 }
 
-fn held_offers_stay(before: State, after: State) -> Bool {
+pub fn held_offers_stay(before: State, after: State) -> Bool {
   no_leaver_stays = after.pegs.all_changes(before.pegs, (_, old_peg, new_peg) => {
     (some(was), some(peg)) = (old_peg, new_peg) else return true
     was.choice is not :leave or peg.holder != was.holder or peg.choice is :leave
   })
 
-  if no_leaver_stays { return true }
+  if before.season is none or no_leaver_stays { return true }
   still_offered = after.offers()
   before.offers().all((id, kind) => {
     kind is :winter

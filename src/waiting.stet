@@ -9,6 +9,7 @@ import ./club_time { day_of }
 import ./contacts { Details, add_card }
 import ./offers { Offer }
 import ./state { Phone, State, Ticket }
+import ./turns { Kind }
 
 // `lender` is a name.
 pub data BorrowedPeg { year: Int, peg: Int, lender: Text }
@@ -136,6 +137,8 @@ fn add_ticket(edit db: State, edit tx: Tx, id: Str, applied_on: time.Date) {
     fail calls.invalid("This card is already on the waiting list.")
   }
 
+  // A hold ends with a withdrawal, so someone who comes back has to be rung again.
+  if db.is_awaited(id) { db.phone_calls.remove((db.year(), id, Kind.permanent.name)) }
   db.tickets.insert(id, Ticket { applied_on, serial: tx.new_id() })
 }
 
