@@ -5,7 +5,7 @@ import server/scenarios { TestClient, anonymous }
 import server/two_worlds
 import ./account { joined, signed_in }
 import ./cards
-import ./club { Club, club_with_a_resting_member, day, details_for, notice_for }
+import ./club { Club, club_of_three, club_with_a_resting_member, day, details_for, notice_for }
 import ./contacts { Details }
 import ./main { play }
 import ./offers { Offer }
@@ -88,6 +88,27 @@ test "someone who isn't on a peg can't tell anyone's name" with scenarios {
     secrets = ["Ann", "Amy"].map(it => Details { ..details_for(name), name: it })
     outsiders = [joined("pia"), joined("sanna"), invited("newcomer").0]
     secretly_rewrite(edit worlds, club, name, secrets, outsiders)
+    for outsider in outsiders { try_every_write(outsider, club.id(name), secrets[0]) }
+  })
+}
+
+// Olli's peg is held for Eero, whose yes has to wait for a call to Aino.
+test "no refusal about a hold tells a swimmer an applicant's name" with scenarios {
+  set_time_limit(5m)
+  name = each("Aino", "Eero")
+  two_worlds.run(play, worlds => {
+    club = club_of_three(leavers: ["Maija", "Olli"])
+    club.ring("Eero", :permanent, :thinking)
+    (asker, call) = if name == "Aino" {
+      (joined("eero"), Server.offers.accept(club.offer("Eero", :permanent)))
+    } else {
+      (joined("olli"), club.choosing("Olli", :renew))
+    }
+
+    secrets = ["Ann", "Amy"].map(it => Details { ..details_for(name), name: it })
+    outsiders = [copy asker, invited("newcomer").0]
+    secretly_rewrite(edit worlds, club, name, secrets, outsiders)
+    expect asker.post_call(call).status() == 400
     for outsider in outsiders { try_every_write(outsider, club.id(name), secrets[0]) }
   })
 }

@@ -1,7 +1,8 @@
 // A permanent offer is held once the secretary has rung about it.
 import calls { Seen }
 import tasks
-import server/scenarios
+import test_tabs { css }
+import server/scenarios { becomes_true, wait }
 import ./account { joined }
 import ./club { Club, club_of_three, day }
 import ./main { play }
@@ -113,5 +114,64 @@ test "a winter isn't held" {
     club.ring("Aino", :winter, :thinking)
     club.choose("Riitta", :renew)
     expect club.due(:winter).is_empty()
+  })
+}
+
+// ## Through the page
+
+test "a leaver is warned of the hold, and their page follows it and names nobody" with test_tabs {
+  play(() => {
+    club = club_of_three()
+    own = joined("olli").open_tab("/")
+    own.click("Leave the club")
+    expect own.has_text(css("dialog"), "It can be held for the next in line")
+    own.click("Give it up")
+    tab = if each(true, false) { own } else { club.secretary.open_tab("/book/{club.id("Olli")}") }
+    expect tab.has_text(css(".outcome"), "The answer can still change")
+
+    club.ring("Aino", :permanent, :thinking)
+    expect becomes_true(
+      15s,
+      () => tab.is_disabled("Renew") and tab.is_disabled("Rest for a winter"),
+    )
+    expect tab.texts(css(".outcome"))
+      == ["Peg 2 is held for someone who has been rung about it, so the answer can't change now."]
+    expect not tab.screen().contains("Aino")
+
+    club.ring("Aino", :permanent, :declined)
+    expect becomes_true(15s, () => tab.is_enabled("Renew"))
+    tab.click("Renew")
+    expect tab.is_visible("Peg 2 is renewed for 2026–27.")
+  })
+}
+
+test "a leaver is told if the hold began while their answer was on its way" with test_tabs {
+  play(() => {
+    (club, tab) = (club_of_three(leavers: ["Olli"]), joined("olli").open_tab("/"))
+    tab.set_network(:late_request(2s))
+    tab.click(each("Renew", "Rest for a winter"))
+    club.ring("Aino", :permanent, :thinking)
+    wait(5s)
+    expect tab.has_text(css("body"), held) and club.card("Olli").place?.choice == :leave
+  })
+}
+
+test "an offer's page says whether it's held, and whom a yes waits for" with test_tabs {
+  play(() => {
+    club = club_of_three(leavers: ["Maija", "Olli"])
+    club.ring("Eero", :permanent, :thinking)
+    eero = joined("eero").open_tab("/")
+    expect eero.has_text(css(".tint-permanent"), "This offer is held until it's answered")
+    eero.click("Accept")
+    eero.click("Take the peg")
+    expect eero.has_text(css("body"), "Please wait for the secretary")
+    expect not eero.screen().contains("Aino")
+
+    secretary = club.secretary.open_tab("/book/{club.id("Aino")}")
+    expect secretary.has_text(css(".tint-permanent"), "This offer isn't held until")
+    secretary.visit("/calls")
+    secretary.click("Eero says yes")
+    secretary.click("Record the yes")
+    expect secretary.has_text(css("body"), "Ring Aino first.")
   })
 }

@@ -22,19 +22,22 @@ pub data Wait {
   winters_borrowed: Int,
   borrowed: BorrowedPeg?,
   offer: Offer?,
+  is_held: Bool,  // whether a leaver can no longer take the offer away
 }
 
 // Returns none for someone who isn't waiting.
 pub fn wait_of(db: State, user: User, id: Str) -> Wait? {
   line = db.waiting_line()
   index = try line.find_where(((other, _)) => other == id)
+  offer = offer_to(db, user, id)
   Wait {
     position: index + 1,
     out_of: line.size,
     applied_on: line[index].1.applied_on,
     winters_borrowed: db.winters_borrowed(id),
     borrowed: borrowed_by(db, id),
-    offer: offer_to(db, user, id),
+    offer,
+    is_held: offer?.kind == :permanent and db.is_awaited(id),
   }
 }
 

@@ -5,7 +5,7 @@ import ../../src/offers { Offer }
 import ../../src/waiting { BorrowedPeg }
 import ./words { kind_words }
 
-pub view OfferPanel(offer: Offer) {
+pub view OfferPanel(offer: Offer, is_held: Bool) {
   <section class="card stack edged tint-{offer.kind.name}">
     <h2>"An offer: {kind_words(offer.kind)}"</h2>
     <p>
@@ -14,7 +14,14 @@ pub view OfferPanel(offer: Offer) {
         :winter => "A resting member's peg is free for {winter_name(offer.year)}. Borrowing it doesn't change anyone's position on the list."
       }
     </p>
-    <p class="muted">"The place isn't reserved until it's accepted."</p>
+    <p class="muted">
+      match offer.kind {
+        :permanent
+          if is_held => "This offer is held until it's answered or passed over, so a member who is leaving can't take it away by changing their mind."
+        :permanent => "This offer isn't held until the secretary has recorded a call about it."
+        :winter => "The place isn't reserved until it's accepted."
+      }
+    </p>
     <div class="row">
       <button class="primary" on.click={await accept(offer)}>"Accept"</button>
       <button on.click={await decline(offer)}>"Not this season"</button>

@@ -20,7 +20,7 @@ pub view PlacePanel(id: Str, place: Place) {
       choice={:renew}
       place={place}
       label="Renew"
-      disabled={place.was_lent}
+      disabled={place.was_lent or place.is_held}
       on.click={await choose(:renew)}
     >
       <Icon name={icons.waves}/>
@@ -30,6 +30,7 @@ pub view PlacePanel(id: Str, place: Place) {
       choice={:rest}
       place={place}
       label="Rest for a winter"
+      disabled={place.is_held}
       on.click={await choose(:rest)}
     >
       <Icon name={icons.moon}/>
@@ -63,7 +64,7 @@ view ChoiceButton(choice: Choice, place: Place, label: Str, children: view(), ..
 fn confirm_leaving(peg: Int) -> Bool {
   await dialog.confirm(
     "Give up peg {peg} for good?",
-    detail: "Once someone has accepted it, the only way back is the end of the waiting list.",
+    detail: "It can be held for the next in line as soon as the secretary has rung them, and this answer then can't change. Once someone has accepted it, the only way back is the end of the waiting list.",
     accept: "Give it up",
     is_destructive: true,
   )
@@ -78,7 +79,9 @@ fn consequence(place: Place) -> Text {
     (:rest, none) if place.was_lent =>
       "Peg {peg} has been lent, and is waiting for its next borrower. It comes back in {next}."
     (:rest, none) => "Peg {peg} is free to borrow. It can be taken back until a borrower accepts."
-    (:leave, some(name)) => "{name} has peg {peg} for this winter. Then it goes to a new member."
-    (:leave, none) => "Peg {peg} goes to a new member. The answer can change until someone accepts."
+    (:leave, some(name)) => "{name} has peg {peg} for this winter. Then it goes to a new member. For now, the answer can still change to resting."
+    (:leave, none) if place.is_held =>
+      "Peg {peg} is held for someone who has been rung about it, so the answer can't change now."
+    (:leave, none) => "Peg {peg} goes to a new member. The answer can still change, until it's held for someone who has been rung, or someone accepts."
   }
 }

@@ -21,7 +21,7 @@ pub view WaitPanel(id: Str, wait: Wait) {
     if is_sure { await Server.waiting.withdraw(id, @decision.seen) }
   }
 
-  if wait.offer is some(offer) { <OfferPanel offer={offer}/> }
+  if wait.offer is some(offer) { <OfferPanel offer={offer} is_held={wait.is_held}/> }
   if wait.borrowed is some(borrowed) { <LoanPanel id={id} borrowed={borrowed}/> }
   <section class="card stack">
     <h2>"The wait for a permanent place"</h2>
