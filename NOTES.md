@@ -12,7 +12,6 @@ The brief is silent on these. Each has the answer that the app gives today.
 - **What does saying no to a permanent place cost?** Nothing. The person keeps their position, and isn't offered that kind of place again until next season.
 - **Who is next for a winter, once everyone has had one?** Whoever has waited longest, however many winters they've had, so one person can get it every year. The alternative is whoever has had fewest.
 - **May a member rest several winters running?** Yes. The secretary can look back at earlier winters in the hut.
-- **Do winters borrowed before the book was started count?** No. Everyone who is copied in starts as a first-timer, so one who borrowed on paper can go before one who never has. The alternative is a tick on the applicant's form.
 - **What if a member never answers?** They keep their peg, and it's offered to nobody. The secretary is shown whom to chase.
 - **What day does an applicant get if the server's clock has been set back?** That of the last person on the list, if it's later than today. Their date can then be wrong, but they can't get ahead of anyone unless the secretary types an earlier day than today. After a clock has run far ahead, such a day goes before all who have that wrong date, and the dates can't be corrected.
 
@@ -58,6 +57,7 @@ A place is a numbered peg in the hut. Everyone in the book has a card, whether o
 - The peg that has been resting longest is lent first. A new member gets an empty peg before a leaver's, and an earlier leaver's before a later one's. Both go by the order of the answers, whatever the clock says.
 - A borrower who accepts a permanent place moves to it, and the borrowed peg can be lent again.
 - If a member leaves while their peg is lent, the borrower keeps the winter. The peg becomes a permanent place when the loan ends.
+- The secretary, and nobody else, can tick "Borrowed before this book" on a new applicant's form, and tick or untick it on any card. The call sheet, the waiting list and the person's own page show it. It stays through later seasons, leaving and coming back, and changes no position, permanent offer, loan or record of winters. Cards that were saved before there was a tick are unticked.
 - A winter that's handed back still counts as one borrowed, and nobody borrows twice in a season. Leaving the waiting list hands back a borrowed winter.
 - The list is in order of the day of applying, and then of entry. Only the secretary can give an earlier day, and nobody a later one than today or the last on the list. Someone who comes back starts at the end.
 - Seasons open one after another, and none before the calendar year that it starts in. Opening one ends every loan.

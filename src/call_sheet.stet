@@ -16,6 +16,7 @@ pub data Call {
   position: Int,
   applied_on: time.Date,
   winters_borrowed: Int,
+  borrowed_before: Bool,
   last: LastCall?,
 }
 
@@ -42,6 +43,7 @@ export query current(staff: Staff, db: State) -> CallSheet {
         position: index + 1,
         applied_on: ticket.applied_on,
         winters_borrowed: db.winters_borrowed(id),
+        borrowed_before: db.borrowed_before(id),
         last: db.last_call(id, kind)
           .map(it => LastCall { outcome: it.outcome, tries: it.tries, at: it.at }),
       }

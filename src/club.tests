@@ -1,5 +1,5 @@
 // Helpers for scenes, which set up a club through the calls that the page would make.
-import calls { ExportCall, Seen }
+import calls { Edit, ExportCall, Seen }
 import email { Email }
 import time
 import server/scenarios { TestClient }
@@ -59,6 +59,13 @@ pub fn Club.add_waiting(edit self, names: [Str], since: Str = "2024-10-01") {
   for name in names {
     @ids[name] = @secretary.send(Server.waiting.add_applicant(details_for(name), day(since)))
   }
+}
+
+// Ticks or unticks "Borrowed before this book".
+pub fn Club.tick(self, name: Str, borrowed_before: Bool) {
+  saved = @card(name).details
+  change = Edit.of(saved, Details { ..saved, borrowed_before })
+  _ = @secretary.send(Server.cards.update(@id(name), change))
 }
 
 pub fn Club.line(self) -> List<Text> { @secretary.send(Server.waiting.list()).map(row => row.name) }

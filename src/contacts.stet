@@ -7,10 +7,22 @@ import ./access
 import ./state { Card, Contact, Note, Phone, State, UserName }
 
 // What the secretary types on a card.
-pub data Details { name: UserName, phone: Phone = "", email: Email? = none, note: Note = "" }
+pub data Details {
+  name: UserName,
+  phone: Phone = "",
+  email: Email? = none,
+  note: Note = "",
+  borrowed_before: Bool = false,
+}
 
 pub fn details_of(card: Card, contact: Contact) -> Details {
-  Details { name: card.name, phone: contact.phone, email: contact.email, note: contact.note }
+  Details {
+    name: card.name,
+    phone: contact.phone,
+    email: contact.email,
+    note: contact.note,
+    borrowed_before: card.borrowed_before,
+  }
 }
 
 // Returns the new card's id.
@@ -32,7 +44,12 @@ pub fn write_card(edit db: State, tx: Tx, id: Str, details: Details) {
     account_id = tx.members.by_name("{address}")?.id
   }
 
-  db.cards.put(id, Card { name: details.name, account_id })
+  db.cards.put(id, Card {
+    name: details.name,
+    account_id,
+    borrowed_before: details.borrowed_before,
+  })
+
   db.contacts.put(id, Private(id, Contact {
     phone: details.phone,
     email: details.email,

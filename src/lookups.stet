@@ -79,6 +79,10 @@ pub fn State.borrowed_peg(self, card_id: Str) -> (PegKey, Peg)? {
 // This counts the current winter too.
 pub fn State.winters_borrowed(self, card_id: Str) -> Int { @loans.count_under(card_id) }
 
+pub fn State.borrowed_before(self, card_id: Str) -> Bool {
+  @cards.get(card_id)?.borrowed_before == true
+}
+
 // ## Offers
 
 // The peg that has been resting longest.

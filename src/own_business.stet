@@ -23,6 +23,12 @@ fn keep_to_own_business(before: State, after: State, edit tx: Tx) {
   )
   proved require kept_card
 
+  kept_tick = tx.keeps_rule(
+    "only the secretary can tick or untick a card",
+    is_secretary or ticks_stay(before, after),
+  )
+  proved require kept_tick
+
   kept_choice = tx.keeps_rule(
     "only the member or the secretary can make a member's choice",
     is_secretary or is_own_choice(before, after, tx),
@@ -56,6 +62,12 @@ fn is_own_card(before: State, after: State, tx: Tx) -> Bool {
       before.cards,
       card => card.account_id is none or card.account_id == tx.user_id,
     )
+}
+
+fn ticks_stay(before: State, after: State) -> Bool {
+  after.cards.all_changes(before.cards, (_, was, card) => {
+    (was?.borrowed_before == true) == (card?.borrowed_before == true)
+  })
 }
 
 fn is_own_choice(before: State, after: State, tx: Tx) -> Bool {

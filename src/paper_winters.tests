@@ -1,8 +1,14 @@
 // The secretary ticks the cards of those who borrowed a winter before the book was started.
-import test_tabs
+import calls { Edit, Seen }
+import test_tabs { css }
 import server/scenarios
-import ./club { Club }
+import ./account { joined }
+import ./cards
+import ./club { Club, club_of_three, day }
+import ./contacts { Details }
 import ./main { play }
+import ./state { Phone }
+import ./waiting { Stake }
 
 with scenarios
 
@@ -20,5 +26,47 @@ test "someone who is copied in with the tick goes after a first-timer for a wint
     tab.type("Full name", "Eero")
     tab.click("Add the card")
     expect club.line() == ["Aino", "Eero"] and club.due(:winter) == ["Eero"]
+  })
+}
+
+test "the secretary ticks a card later, and the lists and the person's own page show it"
+    with test_tabs {
+  play(() => {
+    (club, aino) = (club_of_three(leavers: ["Maija"]), joined("aino").open_tab("/"))
+    expect aino.count(css(".alert")) == 0
+    tab = club.secretary.open_tab("/book/{club.id("Aino")}")
+    tab.click(tick)
+    tab.click("Save the card")
+    tab.visit("/calls")
+    expect tab.texts(css(".reason"))
+      == ["No. 1 · waiting since Oct 1, 2024 · borrowed before this book"]
+    tab.visit("/book?show=waiting")
+    expect tab.texts(css("tbody .badge")) == [tick]
+      and tab.has_text(css("tbody tr", showing: "Aino"), tick)
+    aino.reload()
+    expect aino.has_text(css(".alert"), "you borrowed before this book")
+    expect aino.texts(css(".stats dd")) == ["No. 1 of 3", "Oct 1, 2024", "0"]
+
+    tab.click("Aino")
+    expect tab.is_checked(tick)
+    tab.click(tick)
+    tab.click("Save the card")
+    expect not club.card("Aino").details.borrowed_before
+  })
+}
+
+test "nobody can change their own tick, or lose it by leaving and coming back" {
+  play(() => {
+    club = club_of_three()
+    club.tick("Aino", true)
+    (aino, id, saved) = (joined("aino"), club.id("Aino"), club.card("Aino").details)
+    unticking = Edit.of(saved, Details { ..saved, borrowed_before: false })
+    expect aino.send(Server.cards.update(id, unticking)) fails e and e.kind is :forbidden
+
+    _ = aino.send(Server.cards.set_phone(id, Edit<Phone>.of(saved.phone, "050 999")))
+    aino.send(Server.waiting.withdraw(id, Seen.of(Stake { applied_on: day("2024-10-01") })))
+    club.open_next_season()
+    aino.send(Server.waiting.apply("040 1"))
+    expect club.card("Aino").details.borrowed_before
   })
 }

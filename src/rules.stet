@@ -273,6 +273,10 @@ fn keep_the_list(before: State, after: State, edit tx: Tx) {
   )
   proved require kept_standing
 
+  kept_ticks =
+    tx.keeps_rule("a tick changes nothing else in the book", ticks_come_alone(before, after))
+  proved require kept_ticks
+
   tx.guard_rule("a day's applicants are in the order of entry", serials_go_up(before, after))
   tx.guard_rule("borrowers are on the list, and members aren't", list_fits_the_hut(before, after))
 }
@@ -313,6 +317,21 @@ fn nobody_is_dropped(before: State, after: State) -> Bool {
         peg?.holder == id or (was?.borrower == id and peg?.borrower is none)
       })
   })
+}
+
+// So it also stays on a card when a season opens, or when that person leaves or comes back.
+fn ticks_come_alone(before: State, after: State) -> Bool {
+  none_changed = after.cards.all_changes(before.cards, (_, old_card, new_card) => {
+    (some(was), some(card)) = (old_card, new_card) else return true
+    card.borrowed_before == was.borrowed_before
+  })
+
+  if none_changed { return true }
+  after.season == before.season
+    and after.tickets.all_changes(before.tickets, (_, _, _) => false)
+    and after.pegs.all_changes(before.pegs, (_, _, _) => false)
+    and after.loans.all_changes(before.loans, (_, _, _) => false)
+    and after.phone_calls.all_changes(before.phone_calls, (_, _, _) => false)
 }
 
 fn serials_go_up(before: State, after: State) -> Bool {

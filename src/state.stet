@@ -27,8 +27,9 @@ pub type Phone = Text
   where it.size <= 30 and it.bytes.all(c => c is '0'..='9' | ' ' | '+' | '-' | '(' | ')'),
     "Enter a phone number, such as 040 123 4567."
 
-// Someone in the book. Many never sign in, and the secretary acts for them.
-pub data Card { name: UserName, account_id: Text? = none }
+// Someone in the book. Many never sign in, and the secretary acts for them. `borrowed_before` is
+// the secretary's tick for a winter that was borrowed before the book was started.
+pub data Card { name: UserName, account_id: Text? = none, borrowed_before: Bool = false }
 pub data CardIndexes { account: store.Index<Text> }
 
 pub CardIndexes is store.Indexes<Text, Card> {

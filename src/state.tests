@@ -68,6 +68,31 @@ test "only the secretary can change someone else's card" {
   expect broken_by("mal", book => book.cards.put("aino", stolen)).contains("else's card")
 }
 
+test "only the secretary can tick or untick a card" {
+  var book = sample_book()
+  (id, is_ticked) = each(("pia", true), ("pia", false), ("sanna", true))
+  card = Card { name: "Someone", account_id: id, borrowed_before: is_ticked }
+  if not is_ticked { book.cards.put(id, Card { ..card, borrowed_before: true }) }
+  expect broken_in(book, id, after => after.cards.put(id, card)).contains("tick or untick")
+}
+
+test "a tick changes nothing else in the book" {
+  other_change = each("none", "season", "withdrawal", "loan", "no")
+  broken = broken_by("secretary", book => {
+    _ = book.cards.update("olli", card => { card.borrowed_before = true })
+    match other_change {
+      "season" => open_season(edit book, 2027)
+      "withdrawal" => book.tickets.remove("olli")
+      "loan" => force_loan(edit book, 1, "olli")
+      "no" => book.phone_calls.put((2026, "olli", "winter"), call_ending(:declined))
+      else => {}
+    }
+  })
+
+  expect broken
+    == if other_change == "none" { "" } else { "a tick changes nothing else in the book" }
+}
+
 test "a card that has no account can't go to one without its address" {
   var book = sample_book()
   book.cards.put("aino", Card { name: "Aino" })

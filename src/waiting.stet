@@ -60,6 +60,7 @@ pub data WaitingRow {
   phone: Text,
   applied_on: time.Date,
   winters_borrowed: Int,
+  borrowed_before: Bool,
   borrowed_peg: Int?,
 }
 
@@ -75,6 +76,7 @@ export query list(staff: Staff, db: State) -> List<WaitingRow> {
       phone: access.contact(db, User.of_staff(staff), id).phone,
       applied_on: ticket.applied_on,
       winters_borrowed: db.winters_borrowed(id),
+      borrowed_before: db.borrowed_before(id),
       borrowed_peg: borrowed_by(db, id)?.peg,
     })
   }

@@ -48,6 +48,9 @@ pub view WaitingTable(rows: List<WaitingRow>) {
       match field {
         "name" => <CardLink id={row.id} name={row.name}/>
         "applied_on" => "{locale.date(row.applied_on)}"
+        "winters_borrowed" if row.borrowed_before => <span>
+          "{row.winters_borrowed} "<span class="badge">"Borrowed before this book"</span>
+        </span>
         "borrowed_peg" => if row.borrowed_peg is some(peg) {
           <span class="badge tinted tint-winter">"On peg {peg}"</span>
         }

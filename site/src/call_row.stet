@@ -48,10 +48,12 @@ view LastCallStatus(last: LastCall) {
 
 // Why it's this person's turn, so that the secretary can explain it.
 fn reason(call: Call) -> Text {
-  borrowing: Text = if call.winters_borrowed == 0 {
-    "never borrowed"
-  } else {
-    "borrowed {call.winters_borrowed.with_noun("winter", "winters")}"
+  winters = call.winters_borrowed.with_noun("winter", "winters")
+  borrowing: Text = match (call.winters_borrowed, call.borrowed_before) {
+    (0, false) => "never borrowed"
+    (0, true) => "borrowed before this book"
+    (_, false) => "borrowed {winters}"
+    (_, true) => "borrowed {winters}, and before this book"
   }
 
   "No. {call.position} · waiting since {locale.date(call.applied_on)} · {borrowing}"

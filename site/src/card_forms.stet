@@ -41,6 +41,7 @@ pub view NewApplicantDialog(today: time.Date, on.close) {
       </hgroup>
       <NewCardFields/>
       <Field label="Applied on" name="applied_on" type="date" value={today} required/>
+      <label><input name="borrowed_before" type="checkbox"/> "Borrowed before this book"</label>
       <AddButtons on.close={on.close()}/>
     </form>
   </dialog.Dialog>

@@ -64,6 +64,9 @@ view DetailsForm(card: CardPage) {
       "Secretary's note"
       <textarea value={edit @draft.note} placeholder="They won't see this."></textarea>
     </label>
+    <label>
+      <input type="checkbox" checked={edit @draft.borrowed_before}/> "Borrowed before this book"
+    </label>
     <footer><button>"Save the card"</button></footer>
   </form>
 }

@@ -37,6 +37,11 @@ view HomeScreen() at "/" in Shell {
         } else if not @is_staff {
           <section class="card stack"><Application/></section>
         }
+        if @card?.details.borrowed_before == true {
+          <p class="alert">
+            "Your card says that you borrowed before this book, so winters on loan go first to those who haven't. That doesn't affect a permanent place."
+          </p>
+        }
       </div>
       <div class="stack">
         <section class="card stack">
