@@ -25,7 +25,7 @@ A place is a numbered peg in the hut. Everyone in the book has a card, whether o
 5. Borrowing a winter never changes anyone's position on the waiting list.
 6. The people on the waiting list never change places with each other. Someone only comes off it by withdrawing or by taking a permanent place, and only the secretary can put someone anywhere but at its end, by giving a day that has passed.
 7. Permanent places are offered in the order of the waiting list, even to someone who is borrowing.
-8. One-winter places are offered first to those who have never had one.
+8. Nobody who has borrowed, in this book or by the secretary's tick, is offered a winter while a first-timer who wants one goes without.
 9. There are never more offers than places, and a place only goes to someone whose turn it is. The one exception is copying in the club's existing members onto empty pegs, in the book's first season.
 10. Only the member or the secretary can make a member's choice, and only the person or the secretary can take someone off the list or end their loan.
 11. Past seasons and the record of who has borrowed are never rewritten. That record has every winter that was lent, and no other.

@@ -9,8 +9,9 @@ spec fn is_ahead(ticket: Ticket, other: Ticket) -> Bool {
 
 spec fn State.this_year(self) -> Int { @season?.year else 0 }
 
+// That's in this book, or before it by the secretary's tick.
 spec fn State.has_ever_borrowed(self, id: Str) -> Bool {
-  any year: Int { @loans.row((id, year)) is not none }
+  @cards.row(id)?.borrowed_before == true or any year: Int { @loans.row((id, year)) is not none }
 }
 
 // They haven't turned that kind of place down this season, and nobody borrows twice in one.

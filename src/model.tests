@@ -34,6 +34,7 @@ type Deed =
   | come_back
   | apply(years_ago: u8)
   | apply_now
+  | tick(Bool)
   | add_peg
   | take_down
   | next_season
@@ -43,7 +44,8 @@ type Deed =
 const deeds: List<Deed> = List.filled(6, Deed.choose(:rest)) + List.filled(6, Deed.yes) + [
   :choose(:leave), :choose(:renew), :choose(:undecided), :no, :no, :missed_call, :undo_no,
   :hand_back, :withdraw, :come_back, :come_back, :apply(0), :apply(2), :apply(9), :apply_now,
-  :add_peg, :take_down, :next_season, :next_season, :set_clock_back,
+  :add_peg, :take_down, :next_season, :next_season, :set_clock_back, :tick(true), :tick(true),
+  :tick(false),
 ]
 
 fn draw_steps(seed: u64, mix: [Deed]) -> List<Step> {
@@ -164,6 +166,10 @@ fn Both.take_step(edit self, step: Step) {
       @club.add_waiting([newcomer], since: "{today}")
       expect @book.join_now(newcomer, today)
     }
+    :tick(is_ticked) => {
+      @club.tick(name, is_ticked)
+      @book.tick(name, is_ticked)
+    }
     :add_peg => {
       expect @accepts(Server.hut.add_peg(year))
       @book.add_hook()
@@ -191,7 +197,7 @@ fn Both.target_of(self, step: Step) -> (Text, Kind) {
     :undo_no => @book.noes
     :choose(_) => with_either_kind(@book.members())
     :hand_back => with_either_kind(@book.borrowers())
-    :withdraw => with_either_kind(@book.waiting())
+    :withdraw | :tick(_) => with_either_kind(@book.waiting())
     else => with_either_kind(everyone.filter(it => not (@book.members() + @book.waiting()).has(it)))
   }
 
@@ -234,6 +240,7 @@ fn Both.compare(self) {
       (at + 1, name, since, @book.winters_of(name))
     })
 
+  expect rows.all(row => row.borrowed_before == @book.ticked.has(row.name))
   expect @club.secretary.send(Server.renewals.list()).map(row => (row.peg, row.choice))
     == @book.hooks.filter(hook => hook.member is not none).map(hook => (hook.number, hook.choice))
   for hook in @book.hooks {

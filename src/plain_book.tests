@@ -24,6 +24,7 @@ pub data PlainBook {
   hooks: List<Hook> = [],
   line: List<(Text, time.Date)> = [],
   winters: List<(Text, Int)> = [],  // who has borrowed, and in which year
+  ticked: List<Text> = [],  // who borrowed before the book
   noes: List<(Text, Kind)> = [],    // this season's
   rung: List<Text> = [],            // those who owe an answer about a permanent place
   answers: Int = 0,
@@ -48,7 +49,8 @@ pub fn PlainBook.offers(self) -> List<(Text, Kind)> {
       not due.has(name) and not @noes.has((name, :winter)) and not @winters.has((name, @year))
     })
 
-    name = keen.first_where(it => @winters_of(it) == 0) else keen.first() else break
+    first_timer = keen.first_where(it => @winters_of(it) == 0 and not @ticked.has(it))
+    name = first_timer else keen.first() else break
     due[name] = :winter
   }
 
@@ -143,6 +145,11 @@ pub fn PlainBook.undo_no(edit self, name: Str, kind: Kind) -> Bool {
   at = @noes.find((name, kind)) else return false
   @noes.remove(at)
   true
+}
+
+pub fn PlainBook.tick(edit self, name: Str, is_ticked: Bool) {
+  @ticked.retain(it => it != name)
+  if is_ticked { @ticked.push(name) }
 }
 
 pub fn PlainBook.add_hook(edit self) {
