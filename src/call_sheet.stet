@@ -55,7 +55,7 @@ export query current(staff: Staff, db: State) -> CallSheet {
 
   // The secretary rings from the top, and a place can go before they reach the bottom.
   sheet.due.sort_by(
-    call => (call.offer.kind is :winter and call.winters_borrowed > 0, call.position)
+    call => (call.offer.kind is :winter and db.candidate(call.offer.id).has_borrowed, call.position)
   )
   sheet
 }

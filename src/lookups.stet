@@ -119,7 +119,7 @@ pub fn State.candidate(self, card_id: Str) -> Candidate {
   Candidate {
     wants_permanent: not @has_said_no(card_id, :permanent),
     wants_winter: not @has_said_no(card_id, :winter) and not @loans.has((card_id, @year())),
-    has_borrowed: @winters_borrowed(card_id) > 0,
+    has_borrowed: @winters_borrowed(card_id) > 0 or @borrowed_before(card_id),
   }
 }
 

@@ -29,6 +29,48 @@ test "someone who is copied in with the tick goes after a first-timer for a wint
   })
 }
 
+test "a tick puts someone last for a winter, and leaves them first for a permanent place" {
+  play(() => {
+    club = club_of_three()
+    club.choose("Riitta", :rest)
+    club.tick("Aino", true)
+    expect club.due(:winter) == ["Eero"] and club.line() == ["Aino", "Eero", "Pia"]
+    club.tick("Aino", false)
+    expect club.due(:winter) == ["Aino"]
+    club.tick("Aino", true)
+    club.ring("Eero", :winter, :declined)
+    expect club.due(:winter) == ["Pia"]
+    club.ring("Pia", :winter, :declined)
+    expect club.due(:winter) == ["Aino"]
+    club.choose("Maija", :leave)
+    expect club.due(:permanent) == ["Aino"]
+  })
+}
+
+test "a ticked person is below the first-timers on the call sheet" {
+  play(() => {
+    club = club_of_three()
+    for name in ["Maija", "Olli", "Riitta"] { club.choose(name, :rest) }
+    club.tick("Aino", true)
+    expect club.due(:winter) == ["Eero", "Pia", "Aino"]
+  })
+}
+
+test "unticking doesn't make a first-timer of someone who borrowed in this book" {
+  play(() => {
+    club = club_of_three()
+    club.choose("Riitta", :rest)
+    club.accept("Aino", :winter)
+    club.open_next_season()
+    club.choose("Riitta", :rest)
+    expect club.due(:winter) == ["Eero"]
+    for is_ticked in [true, false] {
+      club.tick("Aino", is_ticked)
+      expect club.due(:winter) == ["Eero"] and club.card("Aino").wait?.winters_borrowed == 1
+    }
+  })
+}
+
 test "the secretary ticks a card later, and the lists and the person's own page show it"
     with test_tabs {
   play(() => {

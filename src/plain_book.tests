@@ -24,7 +24,7 @@ pub data PlainBook {
   hooks: List<Hook> = [],
   line: List<(Text, time.Date)> = [],
   winters: List<(Text, Int)> = [],  // who has borrowed, and in which year
-  ticked: List<Text> = [],  // who borrowed before the book
+  ticked: List<Text> = [],          // who borrowed before the book
   noes: List<(Text, Kind)> = [],    // this season's
   rung: List<Text> = [],            // those who owe an answer about a permanent place
   answers: Int = 0,
