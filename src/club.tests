@@ -2,7 +2,7 @@
 import calls { Edit, ExportCall, Seen }
 import email { Email }
 import time
-import server/scenarios { TestClient }
+import server/scenarios { TestClient, move_clock }
 import ./account { signed_in }
 import ./call_sheet
 import ./cards { CardPage }
@@ -102,6 +102,13 @@ pub fn club_of_three(leavers: [Str] = []) -> Club {
 pub fn Club.due(self, kind: Kind) -> List<Text> {
   sheet = @secretary.send(Server.call_sheet.current())
   sheet.due.filter(call => call.offer.kind == kind).map(call => call.name)
+}
+
+// Moves the clock on or back from when a scene starts, so call it only once.
+pub fn Club.go_to(edit self, moment: Str) {
+  scene_start = time.parse("2027-03-01T09:00:00Z") else never
+  move_clock((time.parse(moment) else never) - scene_start)
+  @secretary = signed_in("admin")
 }
 
 pub fn Club.open_next_season(self) {

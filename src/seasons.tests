@@ -1,9 +1,10 @@
 import test_tabs { css }
 import server/scenarios { wait }
 import ./account { joined, signed_in }
-import ./club { Club, club_with_a_resting_member, details_for, notice_for }
+import ./club { Club, club_of_three, club_with_a_resting_member, details_for, notice_for }
 import ./main { play }
 import ./renewals
+import ./offers
 
 with scenarios
 
@@ -52,6 +53,37 @@ test "next season the lender has their peg back, and a first-timer borrows first
     expect club.card("Pia").wait?.offer is none and club.card("Olli").wait?.offer?.kind == :winter
     club.choose("Eero", :leave)
     expect club.card("Pia").wait?.offer?.kind == :permanent
+  })
+}
+
+// Aino has borrowed Riitta's peg.
+fn club_with_a_borrower() -> Club {
+  club = club_of_three()
+  club.choose("Riitta", :rest)
+  club.accept("Aino", :winter)
+  club
+}
+
+const too_early = "While anyone is borrowing, 2027–28 can't be opened until 1 May 2027."
+
+test "a loan lasts until 1 May in Finland" {
+  play(() => {
+    var club = club_with_a_borrower()
+    club.go_to("2027-04-30T23:59:00+03:00")
+    expect club.open_next_season() fails e and e.message == too_early
+    expect club.card("Riitta").place?.borrower == "Aino"
+    wait(1m)
+    club.open_next_season()
+  })
+}
+
+test "in January, the next season only opens once the winter has been handed back" {
+  play(() => {
+    var club = club_with_a_borrower()
+    club.go_to("2027-01-09T12:00:00+02:00")
+    expect club.open_next_season() fails e and e.message == too_early
+    club.secretary.send(Server.offers.hand_back(club.id("Aino"), 2026))
+    club.open_next_season()
   })
 }
 
