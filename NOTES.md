@@ -4,7 +4,6 @@
 The brief is silent on these. Each has the answer that the app gives today.
 
 - **Can a slip by the secretary be undone?** Not a recorded yes, a removal from the list or a wrong day of applying. A new card with the right day restores a position, but not the record of winters borrowed. The alternative is a correction that the book records.
-- **May the next season be opened while this winter is under way?** Yes, from 1 January, after a warning. That ends every loan and can't be undone, so renewals can't be collected while borrowers still swim. The alternative is an earliest day, such as 1 May.
 - **Who checks that an applicant is new?** Only the secretary, by eye. A second email address gets a second card at the end of the list, which counts as a first-timer and so gets a winter before past borrowers. The alternative is for the secretary to approve applications.
 - **Does a call cover a later place of the same kind?** Yes, all season. Someone whose offer went can accept the next one that they're due without being rung again, even a peg that was added for copying in a member. The alternative is a new call for each offer.
 - **When does copying in end?** With the first season. Until then, the secretary can put a new card on any empty peg, even one that's on offer. After that, a forgotten member has to go through the list.
@@ -33,6 +32,7 @@ A place is a numbered peg in the hut. Everyone in the book has a card, whether o
 13. Only the secretary changes the season, and it only moves forward by one.
 14. A borrower is always on the waiting list, and a member never is.
 15. A leaver's change of mind never takes a permanent place from someone who has been rung about it, and nobody accepts one past a person who is due one and hasn't been rung.
+16. Opening a season never ends a loan before 1 May.
 
 ### Who may see and do what
 | Who | Sees | Does |
@@ -60,6 +60,6 @@ A place is a numbered peg in the hut. Everyone in the book has a card, whether o
 - The secretary, and nobody else, can tick "Borrowed before this book" on a new applicant's form, and tick or untick it on any card. The call sheet, the waiting list and the person's own page show it. It stays through later seasons, leaving and coming back, and changes no position, permanent offer, loan or record of winters. Cards that were saved before there was a tick are unticked.
 - A winter that's handed back still counts as one borrowed, and nobody borrows twice in a season. Leaving the waiting list hands back a borrowed winter.
 - The list is in order of the day of applying, and then of entry. Only the secretary can give an earlier day, and nobody a later one than today or the last on the list. Someone who comes back starts at the end.
-- Seasons open one after another, and none before the calendar year that it starts in. Opening one ends every loan.
+- Seasons open one after another, and none before the calendar year that it starts in. Opening one ends every loan and can't be undone, so while anyone is borrowing it's refused until 1 May of that year. The Season page then says how many are, and from which day it can be opened.
 - The hut has 1 to 500 pegs. The secretary can add one, or take down one that's free for a new member.
 - A card belongs to the account that has its email address, so no two cards share an address. A card can't hold an address with letters such as ä, so the secretary answers for someone who has no other.

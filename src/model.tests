@@ -2,6 +2,7 @@
 // The server has to accept just the steps that the book does.
 import calls { ExportCall, Seen }
 import random
+import time
 import server/scenarios { move_clock, wait }
 import ./account { signed_in }
 import ./club { Club, day, details_for, notice_for }
@@ -131,7 +132,7 @@ fn Both.take_step(edit self, step: Step) {
   wait(1s)
   (name, kind) = @target_of(step)
   (id, year, offer) = (@club.id(name), @book.year, @club.offer(name, kind, @book.year))
-  today = @club.secretary.send(Server.seasons.current()).today
+  today = @today()
   match step.deed {
     :choose(choice) => {
       was = @book.hooks.first_where(hook => hook.member == name)?.choice else :undecided
@@ -179,15 +180,35 @@ fn Both.take_step(edit self, step: Step) {
       expect @accepts(Server.hut.take_down(year, number)) == @book.take_down(number)
     }
     :next_season => {
-      expect @accepts(Server.seasons.open_next(year + 1, notice_for("{today}")))
-      @book.turn_the_page()
-      move_clock(scenarios.day * 365)
-      @club.secretary = signed_in("admin")
+      // If it's too early, the secretary tries again on the first day that has to work.
+      if not @opens_next_season() {
+        @go_to(day("{year + 1}-05-01"))
+        expect @opens_next_season()
+      }
+
+      @go_to(day("{year + 2}-{opening_days[step.pick % opening_days.size]}"))
     }
     :set_clock_back => move_clock(-scenarios.day)
   }
 
   @compare()
+}
+
+// The days of the year on which the secretary may try to open a season.
+const opening_days: List<Text> = ["03-01", "01-01", "04-30", "05-01", "09-15", "12-31"]
+
+fn Both.opens_next_season(edit self) -> Bool {
+  today = @today()
+  is_open = @accepts(Server.seasons.open_next(@book.year + 1, notice_for("{today}")))
+  expect is_open == @book.turn_the_page(today)
+  is_open
+}
+
+fn Both.today(self) -> time.Date { @club.secretary.send(Server.seasons.current()).today }
+
+fn Both.go_to(edit self, later: time.Date) {
+  move_clock(later.start_of_day() - @today().start_of_day())
+  @club.secretary = signed_in("admin")
 }
 
 fn Both.target_of(self, step: Step) -> (Text, Kind) {

@@ -165,7 +165,9 @@ pub fn PlainBook.take_down(edit self, number: Int) -> Bool {
   true
 }
 
-pub fn PlainBook.turn_the_page(edit self) {
+pub fn PlainBook.turn_the_page(edit self, today: time.Date) -> Bool {
+  earliest = time.Date.of(@year + 1, if @borrowers().is_empty() { 1 } else { 5 }, 1) else never
+  if today < earliest { return false }
   @past[@year] = @hooks
   @year += 1
   @noes.clear()
@@ -176,4 +178,6 @@ pub fn PlainBook.turn_the_page(edit self) {
       member: if hook.choice is :leave { none } else { hook.member },
     }
   }
+
+  true
 }

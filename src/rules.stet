@@ -54,6 +54,12 @@ fn keep_the_seasons(before: State, after: State, edit tx: Tx) {
     seasons_start_afresh(before, after),
   )
   proved require kept_fresh
+
+  kept_until_may = tx.keeps_rule(
+    "no new season ends a loan before 1 May",
+    loans_last_until_may(before, after, tx.now),
+  )
+  proved require kept_until_may
 }
 
 fn past_is_fixed(before: State, after: State) -> Bool {
@@ -86,6 +92,13 @@ fn seasons_start_afresh(before: State, after: State) -> Bool {
     is_vacant = before.season is none or last_winter?.choice == :leave
     peg == Peg { holder: if is_vacant { none } else { last_winter?.holder } }
   })
+}
+
+fn loans_last_until_may(before: State, after: State, now: Moment) -> Bool {
+  if before.season is none or after.year() == before.year() { return true }
+  today = day_of(now)
+  is_winter_over = today.year > after.year() or (today.year == after.year() and today.month >= 5)
+  is_winter_over or before.current_pegs().all(((_, peg)) => peg.borrower is none)
 }
 
 // ## Pegs and loans

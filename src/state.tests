@@ -47,9 +47,9 @@ fn broken_by(user_id: Str, make_edit: fn(edit State)) -> Text {
 // The day in Finland is then 2028-03-01.
 const now = time.parse("2028-03-01T09:00:00Z") else never
 
-fn broken_in(before: State, user_id: Str, make_edit: fn(edit State)) -> Text {
+fn broken_in(before: State, user_id: Str, make_edit: fn(edit State), at: Moment = now) -> Text {
   role = if user_id == "secretary" { Role.secretary.rank() } else { 0 }
-  var after = copy before, tx = saved_state.fake_tx(user_id, now, role)
+  var after = copy before, tx = saved_state.fake_tx(user_id, at, role)
   make_edit(edit after)
   saved_state.run_rules(before, after, edit tx)
   if tx.broken_rule is some(rule) { "{rule.text()}" } else { "" }
@@ -337,6 +337,25 @@ test "no season opens before the year that it starts in" {
   before = State { season: if is_first { none } else { Season { ..season, year: year - 1 } } }
   expect broken_in(before, "secretary", book => { book.season = season })
     == if year == 2028 { "" } else { "seasons open one after another" }
+}
+
+test "no new season ends a loan before 1 May" {
+  (moment, is_early) = each(
+    ("2027-01-01T00:00:00+02:00", true),
+    ("2027-04-30T23:59:59+03:00", true),
+    ("2027-05-01T00:00:00+03:00", false),
+    ("2028-01-09T00:00:00+02:00", false),
+  )
+
+  var book = sample_book()
+  is_handed_back = each(false, true)
+  if is_handed_back {
+    book.pegs.put((2026, 3), Peg { holder: "ilta", choice: :rest, was_lent: true })
+  }
+
+  at = time.parse(moment) else never
+  expect broken_in(book, "secretary", after => open_season(edit after, 2027), at: at)
+    == if is_early and not is_handed_back { "no new season ends a loan before 1 May" } else { "" }
 }
 
 test "only the secretary can change the season" {
