@@ -49,6 +49,7 @@ test "a first-timer is rung about a winter before a past borrower who has waited
     club.add_waiting(["Pia", "Olli"])
     club.choose("Aino", :rest)
     club.accept("Pia", :winter)
+    club.go_to_may()
     club.open_next_season()
     for name in ["Aino", "Eero"] { club.choose(name, :rest) }
     tab = club.secretary.open_tab("/calls")

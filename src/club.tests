@@ -111,6 +111,9 @@ pub fn Club.go_to(edit self, moment: Str) {
   @secretary = signed_in("admin")
 }
 
+// From then on, opening 2027–28 may end a loan.
+pub fn Club.go_to_may(edit self) { @go_to("2027-05-01T09:00:00Z") }
+
 pub fn Club.open_next_season(self) {
   @secretary.send(Server.seasons.open_next(2027, notice_for("2027-09-15")))
 }

@@ -83,8 +83,9 @@ test "the last peg stays up" {
 
 test "only the secretary can look back at an earlier winter" {
   play(() => {
-    club = club_with_a_resting_member()
+    var club = club_with_a_resting_member()
     club.accept("Pia", :winter)
+    club.go_to_may()
     club.open_next_season()
     tab = club.secretary.open_tab("/hut")
     expect tab.texts(css(".wall strong")) == ["Aino", "Eero"]

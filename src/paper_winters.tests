@@ -58,9 +58,10 @@ test "a ticked person is below the first-timers on the call sheet" {
 
 test "unticking doesn't make a first-timer of someone who borrowed in this book" {
   play(() => {
-    club = club_of_three()
+    var club = club_of_three()
     club.choose("Riitta", :rest)
     club.accept("Aino", :winter)
+    club.go_to_may()
     club.open_next_season()
     club.choose("Riitta", :rest)
     expect club.due(:winter) == ["Eero"]

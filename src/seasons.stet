@@ -12,7 +12,10 @@ pub data Notice { reply_by: time.Date, message: Note }
 
 pub type PegCount = Int where 1 <= it <= 500, "A hut has from 1 to 500 pegs."
 
-pub data CurrentSeason { year: Int, is_first: Bool, notice: Notice }
+// The people who are borrowing, and the first day on which a new season may end their loans.
+pub data RunningLoans { borrowers: Int, may_end_on: time.Date }
+
+pub data CurrentSeason { year: Int, is_first: Bool, notice: Notice, loans: RunningLoans? }
 pub data Calendar { today: time.Date, season: CurrentSeason? }
 
 export query current(_user: User, now: Now, db: State) -> Calendar {
@@ -20,6 +23,7 @@ export query current(_user: User, now: Now, db: State) -> Calendar {
     year: it.year,
     is_first: it.is_first,
     notice: notice_of(it),
+    loans: running_loans(db),
   })
 
   Calendar { today: day_of(now), season }
@@ -27,6 +31,14 @@ export query current(_user: User, now: Now, db: State) -> Calendar {
 
 fn notice_of(season: Season) -> Notice {
   Notice { reply_by: season.reply_by, message: season.message }
+}
+
+// Returns none if nobody is borrowing.
+fn running_loans(db: State) -> RunningLoans? {
+  borrowers = db.current_pegs().count(((_, peg)) => peg.borrower is not none)
+  if borrowers == 0 { return none }
+  may_end_on = time.Date.of(db.year() + 1, 5, 1) else panic("every year has a 1 May")
+  RunningLoans { borrowers, may_end_on }
 }
 
 // Starts the book with an empty hut, in the winter that's under way or the one that's coming.
@@ -57,6 +69,12 @@ export mutation open_next(_staff: Staff, edit db: State, edit tx: Tx, year: Int,
   }
 
   today = day_of(tx.now)
+  if running_loans(db) is some(loans) and today < loans.may_end_on {
+    fail calls.invalid(
+      "While anyone is borrowing, {winter_name(year)} can't be opened until 1 May {year}."
+    )
+  }
+
   check_year(year, today)
   check_reply_date(notice, today)
   for (key, peg) in db.current_pegs() { db.pegs.insert((year, key.1), peg.next_season()) }

@@ -37,8 +37,9 @@ test "the book is started once, and only in this winter or the next" {
 
 test "next season the lender has their peg back, and a first-timer borrows first" with test_tabs {
   play(() => {
-    club = club_with_a_resting_member()
+    var club = club_with_a_resting_member()
     club.accept("Pia", :winter)
+    club.go_to_may()
     tab = club.secretary.open_tab("/season")
     tab.type("Members reply by", "2027-09-15")
     tab.click("Open 2027–28")
@@ -87,13 +88,38 @@ test "in January, the next season only opens once the winter has been handed bac
   })
 }
 
+test "the Season page says how many are borrowing, and when the next can be opened" with test_tabs {
+  play(() => {
+    var club = club_with_a_borrower()
+    club.choose("Olli", :rest)
+    club.accept("Eero", :winter)
+    club.go_to("2027-04-30T23:59:00+03:00")
+    tab = club.secretary.open_tab("/season")
+    expect tab.is_visible("2 people are borrowing, so 2027–28 can be opened from May 1, 2027.")
+    expect not tab.is_visible("Open 2027–28")
+    club.secretary.send(Server.offers.hand_back(club.id("Aino"), 2026))
+    wait(1m)
+    tab.reload()
+    expect tab.is_visible("1 person is borrowing, so 2027–28 can be opened from May 1, 2027.")
+    expect tab.is_visible("Open 2027–28")
+  })
+}
+
+test "with nobody borrowing, the Season page offers the next season before May" with test_tabs {
+  play(() => {
+    tab = club_of_three().secretary.open_tab("/season")
+    expect tab.is_visible("Open 2027–28") and tab.count(css(".alert")) == 0
+  })
+}
+
 test "a no lasts one season, and a leaver's lent peg is a permanent place in the next" {
   play(() => {
-    club = club_with_a_resting_member()
+    var club = club_with_a_resting_member()
     club.ring("Pia", :winter, :declined)
     club.ring("Olli", :winter, :declined)
     club.accept("Sanna", :winter)
     club.choose("Aino", :leave)
+    club.go_to_may()
     club.open_next_season()
     expect club.card("Aino").place is none
     club.accept("Pia", :permanent, year: 2027)

@@ -1,11 +1,12 @@
 // Where the secretary starts the book and looks after its seasons.
 import editing { Draft }
+import locale
 import router
 import time
 import widgets/dialog
 import widgets/toasts
 import ../../share/winters { winter_name }
-import ../../src/seasons { CurrentSeason, Notice }
+import ../../src/seasons { CurrentSeason, Notice, RunningLoans }
 import ./layout { Field, Shell }
 
 view SeasonScreen() at "/season" in Shell {
@@ -16,7 +17,7 @@ view SeasonScreen() at "/season" in Shell {
     <h1>"Winter {winter_name(season.year)}"</h1>
     <div class="columns">
       <NoticeForm season={season} key={season.year}/>
-      <NextSeasonForm year={season.year + 1} this_year={@calendar.today.year}/>
+      <NextSeasonForm year={season.year + 1} today={@calendar.today} loans={season.loans}/>
     </div>
   } else {
     <FirstSeasonForm today={@calendar.today}/>
@@ -79,14 +80,25 @@ view NoticeForm(season: CurrentSeason) {
   </form>
 }
 
-view NextSeasonForm(year: Int, this_year: Int) {
+view NextSeasonForm(year: Int, today: time.Date, loans: RunningLoans?) {
+  live can_open = if loans is some(running) {
+    today >= running.may_end_on
+  } else {
+    year <= today.year
+  }
+
   <form class="card" on.submit={await open_next(year, form)}>
     <hgroup>
       <h2>"Next winter"</h2><p>"Every loan ends, and every member is asked to choose again."</p>
     </hgroup>
-    if year > this_year {
+    if loans is some(running) {
+      <p class="alert">
+        "{running.borrowers.with_noun("person is", "people are")} borrowing, so {winter_name(year)} can be opened from {locale.date(running.may_end_on, :long)}."
+      </p>
+    } else if year > today.year {
       <p class="empty">"The winter of {winter_name(year)} can be opened in {year}."</p>
-    } else {
+    }
+    if @can_open {
       <NewNoticeFields/>
       <footer><button class="primary">"Open {winter_name(year)}"</button></footer>
     }
