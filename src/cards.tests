@@ -1,8 +1,8 @@
 import email { Email }
 import test_tabs { BrowserTab, css }
-import server/scenarios { start }
+import server/scenarios { TestClient, start }
 import ./account { joined, signed_in }
-import ./club { Club, club_with_a_resting_member, details_for }
+import ./club { Club, club_of_three, club_with_a_resting_member, details_for }
 import ./main { play }
 import ./people { invited }
 import ./hut
@@ -57,6 +57,34 @@ test "a member changes their own phone number, and never sees or loses the secre
     expect saved.phone == "050 999" and saved.note == "Owes a key"
     expect aino.send(Server.cards.set_phone(club.id("Eero"), change)) fails e
       and e.kind is :not_found
+  })
+}
+
+fn save_number(club: Club, caller: TestClient, name: Str, phone: Phone) {
+  change = Edit<Phone>.of(club.card(name).details.phone, phone)
+  _ = caller.send(Server.cards.set_phone(club.id(name), change))
+}
+
+test "someone who is waiting can't save a number that has no digit" with test_tabs {
+  play(() => {
+    (club, tab) = (club_of_three(), joined("eero").open_tab("/"))
+    tab.type("Phone number", each("", "---"))
+    tab.click("Save the number")
+    expect club.card("Eero").details.phone == "040 123 4567"
+    expect tab.has_text(css("form"), "The secretary needs a number to ring.")
+    tab.type("Phone number", "040 765 4321")
+    tab.click("Save the number")
+    expect club.card("Eero").details.phone == "040 765 4321"
+  })
+}
+
+test "a member or the secretary can leave a number empty" {
+  play(() => {
+    club = club_of_three()
+    save_number(club, joined("maija"), "Maija", "")
+    save_number(club, club.secretary, "Eero", "")
+    rewrite(club, "Pia", Details { name: "Pia" })
+    for name in ["Maija", "Eero", "Pia"] { expect club.card(name).details.phone == "" }
   })
 }
 
