@@ -62,4 +62,5 @@ A place is a numbered peg in the hut. Everyone in the book has a card, whether o
 - The list is in order of the day of applying, and then of entry. Only the secretary can give an earlier day, and nobody a later one than today or the last on the list. Someone who comes back starts at the end.
 - Seasons open one after another, and none before the calendar year that it starts in. Opening one ends every loan and can't be undone, so while anyone is borrowing it's refused until 1 May of that year. The Season page then says how many are, and from which day it can be opened.
 - The hut has 1 to 500 pegs. The secretary can add one, or take down one that's free for a new member.
+- Someone who is applying or waiting can't save a phone number that has no digit. Members and the secretary can leave one empty.
 - A card belongs to the account that has its email address, so no two cards share an address. A card can't hold an address with letters such as ä, so the secretary answers for someone who has no other.

@@ -23,6 +23,7 @@ claim never uses private_rows.read_as except [
   access.contact,
   access.set_phone,
   access.card_with_email,
+  state.State.rules,
 ]
 
 fn main() {

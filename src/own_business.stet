@@ -53,6 +53,12 @@ fn keep_to_own_business(before: State, after: State, edit tx: Tx) {
     is_secretary or answers_an_open_call(before, after),
   )
   proved require kept_rung
+
+  kept_number = tx.keeps_rule(
+    "only the secretary can leave someone on the list with no number",
+    is_secretary or those_waiting_can_be_rung(before, after),
+  )
+  proved require kept_number
 }
 
 fn is_own_card(before: State, after: State, tx: Tx) -> Bool {
@@ -99,6 +105,18 @@ fn answers_an_open_call(before: State, after: State) -> Bool {
     holder = peg?.holder else return true
     was?.holder == holder or before.is_open_call((key.0, holder, Kind.permanent.name))
   })
+}
+
+fn those_waiting_can_be_rung(before: State, after: State) -> Bool {
+  after.contacts.all_changes(before.contacts, (id, _, _) => after.is_reachable_if_waiting(id))
+    and after.tickets.all_changes(before.tickets, (id, _, _) => after.is_reachable_if_waiting(id))
+}
+
+fn State.is_reachable_if_waiting(self, card_id: Str) -> Bool {
+  if not @tickets.has(card_id) { return true }
+  stored = @contacts.get(card_id) else return false
+  contact = stored.read(private_rows.read_as(card_id)) else return false
+  contact.phone.bytes.any(c => c.is_digit())
 }
 
 fn State.is_open_call(self, key: (Int, Text, Text)) -> Bool {

@@ -9,6 +9,7 @@ fn sample_book() -> State {
   var book = State { season: Season { year: 2026, is_first: false, reply_by, message: "" } }
   for id in ["aino", "eero", "ilta", "pia", "olli", "timo"] {
     book.cards.insert(id, Card { name: "Someone", account_id: id })
+    book.contacts.insert(id, Private(id, Contact { phone: "040 1", email: none, note: "" }))
   }
 
   book.pegs.insert((2025, 1), Peg {})
@@ -269,6 +270,14 @@ test "a swimmer only answers once they've been rung" {
   expect broken_in(book, "pia", after => force_gift(edit after, 2, "pia")) == ""
 }
 
+test "only the secretary can leave someone on the list with no number" (phone: Phone) {
+  (id, user_id) = each(("pia", "pia"), ("pia", "secretary"), ("aino", "aino"))
+  contact = Private(id, Contact { phone, email: none, note: "" })
+  broken = broken_by(user_id, book => book.contacts.put(id, contact))
+  is_refused = user_id == "pia" and not phone.bytes.any(c => c is '0'..='9')
+  expect if is_refused { broken.contains("no number") } else { broken == "" }
+}
+
 test "only the secretary can undo a no" {
   key = (2026, "olli", "winter")
   expect broken_by("olli", book => book.phone_calls.put(key, call_ending(:declined))) == ""
@@ -365,8 +374,15 @@ test "only the secretary can change the season" {
 }
 
 // Returns the rule that's broken if Sanna, who has a card, joins the list with this ticket.
-fn broken_by_joining(take book: State, user_id: Str, day: Str, serial: Str = "4") -> Text {
+fn broken_by_joining(
+  take book: State,
+  user_id: Str,
+  day: Str,
+  serial: Str = "4",
+  phone: Phone = "040 1",
+) -> Text {
   book.cards.insert("sanna", Card { name: "Someone", account_id: "sanna" })
+  book.contacts.insert("sanna", Private("sanna", Contact { phone, email: none, note: "" }))
   ticket = Ticket { applied_on: time.Date.parse(day) else never, serial }
   broken_in(book, user_id, after => after.tickets.insert("sanna", ticket))
 }
@@ -386,6 +402,11 @@ test "the list's end is after today if the clock has been set back" {
   anyone = each("sanna", "secretary")
   expect broken_by_joining(copy book, anyone, "2028-03-03") == ""
   expect broken_by_joining(book, anyone, each("2028-03-01", "2028-03-04")).contains("date someone")
+}
+
+test "only the secretary can put someone on the list with no number" {
+  expect broken_by_joining(sample_book(), "secretary", "2028-03-01", phone: "") == ""
+  expect broken_by_joining(sample_book(), "sanna", "2028-03-01", phone: "-").contains("no number")
 }
 
 test "nobody joins the list with a hold" {
