@@ -91,7 +91,15 @@ pub fn card_with_email(db: State, address: Email) -> Text? {
 // This is here since it has to keep a note that the user may not read.
 pub fn set_phone(edit db: State, user: User, id: Str, phone: Phone) {
   _ = card(db, user, id)
+  if db.tickets.has(id) and not is_secretary(user) { check_can_be_rung(phone) }
   db.contacts.put(id, Private(id, Contact { ..unlocked(db, id), phone }))
+}
+
+// Someone who is waiting has to give a number, though the secretary may leave theirs out.
+pub fn check_can_be_rung(phone: Phone) {
+  if not phone.bytes.any(c => c.is_digit()) {
+    fail calls.invalid("The secretary needs a number to ring.", field: "phone")
+  }
 }
 
 fn unlocked(db: State, id: Str) -> Contact {

@@ -86,10 +86,7 @@ export query list(staff: Staff, db: State) -> List<WaitingRow> {
 
 // Puts the user at the end of the list, and makes them a card if they have none.
 export mutation apply(user: User, edit db: State, edit tx: Tx, phone: Phone) {
-  if not phone.bytes.any(c => c.is_digit()) {
-    fail calls.invalid("The secretary needs a number to ring.", field: "phone")
-  }
-
+  access.check_can_be_rung(phone)
   id = access.own_card_id(db, user) else add_own_card(edit db, edit tx)
   access.set_phone(edit db, user, id, phone)
   add_ticket(edit db, edit tx, id, day_at_the_end(db, tx.now))
