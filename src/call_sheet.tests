@@ -119,3 +119,13 @@ test "the sheet has each person's own number, and says when answers are overdue"
     expect club.secretary.open_tab("/calls").is_visible("Answers were due on Mar 2, 2027.")
   })
 }
+
+test "the last call's line stays inside its card on a phone" {
+  play(() => {
+    club = club_with_a_resting_member()
+    club.ring("Pia", :winter, :thinking)
+    tab = club.secretary.open_tab("/calls")
+    tab.resize(each(320, 390), 800)
+    expect not tab.overflows_horizontally(css(".call"))
+  })
+}
