@@ -1,0 +1,29 @@
+import test_tabs { css }
+import server/scenarios
+import ./account { joined }
+import ./club { club_of_three }
+import ./main { play }
+
+with scenarios, test_tabs
+
+test "nothing spills out of its card on a small phone, on any screen of a busy book" {
+  set_time_limit(2m)
+  play(() => {
+    club = club_of_three(leavers: ["Maija"])
+    for name in ["Olli", "Riitta"] { club.choose(name, :rest) }
+    club.accept("Eero", :winter)
+    for name in ["Aino", "Eero"] { club.tick(name, true) }
+    club.ring("Aino", :permanent, :thinking)
+    club.ring("Pia", :winter, :no_answer)
+    visits = ["aino", "eero", "maija"].map(name => (joined(name), Text("/")))
+      + ["/calls", "/book", "/book?show=waiting", "/book/{club.id("Aino")}", "/hut", "/season"].map(
+        address => (copy club.secretary, Text(address))
+      )
+    for (person, address) in visits {
+      tab = person.open_tab(address)
+      tab.resize(320, 800)
+      expect not tab.overflows_horizontally(css("html, .card"))
+      tab.close()
+    }
+  })
+}
