@@ -143,7 +143,7 @@ test "the secretary copies in members and applicants" with test_tabs {
     tab.type("Applied on", "2022-11-05")
     tab.click("Add the card")
     tab.click("Done")
-    expect rows_of(tab) == ["Pia|1|Nov 5, 2022|0||050 7", "Olli|2|Mar 1, 2027|0||"]
+    expect rows_of(tab) == ["Pia|1|Nov 5, 2022|0|||050 7", "Olli|2|Mar 1, 2027|0|||"]
   })
 }
 
@@ -157,7 +157,7 @@ test "the book shows who is lending, who is borrowing and who has left" with tes
     expect rows_of(tab) == ["Aino|1|Resting|Olli|040 123 4567", "Pia|2|Renewed||040 123 4567"]
     tab.click("Waiting (2)")
     expect rows_of(tab)
-      == ["Olli|1|Oct 1, 2024|1|On peg 1|040 123 4567", "Sanna|2|Oct 1, 2024|0||040 123 4567"]
+      == ["Olli|1|Oct 1, 2024|1||On peg 1|040 123 4567", "Sanna|2|Oct 1, 2024|0|||040 123 4567"]
     tab.click("Former (1)")
     expect rows_of(tab) == ["Eero|040 123 4567"]
   })

@@ -84,8 +84,8 @@ test "the secretary ticks a card later, and the lists and the person's own page 
     expect tab.texts(css(".reason"))
       == ["No. 1 · waiting since Oct 1, 2024 · borrowed before this book"]
     tab.visit("/book?show=waiting")
-    expect tab.texts(css("tbody .badge")) == [tick]
-      and tab.has_text(css("tbody tr", showing: "Aino"), tick)
+    expect tab.texts(css("tbody .badge")) == ["Borrowed"]
+      and tab.has_text(css("tbody tr", showing: "Aino"), "Borrowed")
     aino.reload()
     expect aino.has_text(css(".alert"), "you borrowed before this book")
     expect aino.texts(css(".stats dd")) == ["No. 1 of 3", "Oct 1, 2024", "0"]

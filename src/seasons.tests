@@ -95,12 +95,16 @@ test "the Season page says how many are borrowing, and when the next can be open
     club.accept("Eero", :winter)
     club.go_to("2027-04-30T23:59:00+03:00")
     tab = club.secretary.open_tab("/season")
-    expect tab.is_visible("2 people are borrowing, so 2027–28 can be opened from May 1, 2027.")
+    expect tab.is_visible(
+      "2 people are borrowing, so the next season can be opened from May 1, 2027."
+    )
     expect not tab.is_visible("Open 2027–28")
     club.secretary.send(Server.offers.hand_back(club.id("Aino"), 2026))
     wait(1m)
     tab.reload()
-    expect tab.is_visible("1 person is borrowing, so 2027–28 can be opened from May 1, 2027.")
+    expect tab.is_visible(
+      "1 person is borrowing, so the next season can be opened from May 1, 2027."
+    )
     expect tab.is_visible("Open 2027–28")
   })
 }
@@ -108,7 +112,7 @@ test "the Season page says how many are borrowing, and when the next can be open
 test "with nobody borrowing, the Season page offers the next season before May" with test_tabs {
   play(() => {
     tab = club_of_three().secretary.open_tab("/season")
-    expect tab.is_visible("Open 2027–28") and tab.count(css(".alert")) == 0
+    expect tab.is_visible("Open 2027–28") and not tab.screen().contains("borrowing")
   })
 }
 

@@ -38,6 +38,7 @@ pub view WaitingTable(rows: List<WaitingRow>) {
     column("position", "Position"),
     column("applied_on", "Waiting since"),
     column("winters_borrowed", "Winters borrowed"),
+    column("borrowed_before", "Before this book"),
     column("borrowed_peg", "This winter"),
     column("phone", "Phone", sortable: false),
   ]
@@ -48,9 +49,7 @@ pub view WaitingTable(rows: List<WaitingRow>) {
       match field {
         "name" => <CardLink id={row.id} name={row.name}/>
         "applied_on" => "{locale.date(row.applied_on)}"
-        "winters_borrowed" if row.borrowed_before => <span>
-          "{row.winters_borrowed} "<span class="badge">"Borrowed before this book"</span>
-        </span>
+        "borrowed_before" => if row.borrowed_before { <span class="badge">"Borrowed"</span> }
         "borrowed_peg" => if row.borrowed_peg is some(peg) {
           <span class="badge tinted tint-winter">"On peg {peg}"</span>
         }

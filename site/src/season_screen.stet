@@ -92,8 +92,8 @@ view NextSeasonForm(year: Int, today: time.Date, loans: RunningLoans?) {
       <h2>"Next winter"</h2><p>"Every loan ends, and every member is asked to choose again."</p>
     </hgroup>
     if loans is some(running) {
-      <p class="alert">
-        "{running.borrowers.with_noun("person is", "people are")} borrowing, so {winter_name(year)} can be opened from {locale.date(running.may_end_on, :long)}."
+      <p class={if @can_open { "alert" } else { "empty" }}>
+        "{running.borrowers.with_noun("person is", "people are")} borrowing, so the next season can be opened from {locale.date(running.may_end_on, :long)}."
       </p>
     } else if year > today.year {
       <p class="empty">"The winter of {winter_name(year)} can be opened in {year}."</p>
