@@ -148,24 +148,7 @@ pub fn State.offers(self) -> Map<Text, Kind> {
 
   line = @waiting_line()
   shares = turns.share_out(line.map(((id, _)) => @candidate(id)), @free_places())
-  var offers = Map<Text, Kind>()
-  for i, offer in shares {
-    invariant every j in 0..line.size {
-      offers.get(line[j].0) == if j < i { shares[j] } else { none }
-    }
-
-    invariant every id, _ in offers {
-      any j in 0..i { line[j].0 == id }
-    }
-
-    invariant offers.values().count(it => it == :permanent)
-      == shares[..i].count(it => it == some(:permanent))
-    invariant offers.values().count(it => it == :winter)
-      == shares[..i].count(it => it == some(:winter))
-
-    if offer is some(kind) { offers[line[i].0] = kind }
-  }
-
+  offers = by_card(line, shares)
   prove every i in 0..line.size {
     every kind: Kind {
       if @misses_out(offers, line[i].0, kind) {
@@ -185,6 +168,41 @@ pub fn State.offers(self) -> Map<Text, Kind> {
   offers
 }
 
+// `shares` has what each person in `line` is offered.
+fn by_card(line: [(Text, Ticket)], shares: [Kind?]) -> Map<Text, Kind> {
+  proved require shares.size == line.size and every j in 0..line.size {
+    every i in 0..j { line[i].0 != line[j].0 }
+  }
+
+  claim every j in 0..line.size { result.get(line[j].0) == shares[j] }
+  claim every id, _ in result {
+    any j in 0..line.size { line[j].0 == id }
+  }
+
+  claim result.values().count(it => it == :permanent) == shares.count(it => it == some(:permanent))
+  claim result.values().count(it => it == :winter) == shares.count(it => it == some(:winter))
+
+  var offers = Map<Text, Kind>()
+  for i, offer in shares {
+    invariant every j in 0..line.size {
+      offers.get(line[j].0) == if j < i { shares[j] } else { none }
+    }
+
+    invariant every id, _ in offers {
+      any j in 0..i { line[j].0 == id }
+    }
+
+    invariant offers.values().count(it => it == :permanent)
+      == shares[..i].count(it => it == some(:permanent))
+    invariant offers.values().count(it => it == :winter)
+      == shares[..i].count(it => it == some(:winter))
+
+    if offer is some(kind) { offers[line[i].0] = kind }
+  }
+
+  offers
+}
+
 // ## Held offers
 
 // Whether the secretary has rung them about a permanent place, and is waiting for the answer. If
@@ -195,14 +213,17 @@ pub fn State.is_awaited(self, card_id: Str) -> Bool {
 
 // Whether someone would lose a held offer if this leaver's peg were replaced with `kept`.
 pub fn State.breaks_a_hold(self, key: PegKey, kept: Peg) -> Bool {
-  var afterward = copy self
-
-  // allow(lost-edit): This is a dry run.
-  afterward.pegs.put(key, kept)
-  still_offered = afterward.offers()
+  still_offered = @with_peg(key, kept).offers()
   @offers().any((id, kind) => {
     kind is :permanent and @is_awaited(id) and still_offered.get(id) != :permanent
   })
+}
+
+// A copy of the book for a dry run, which is never saved.
+pub fn State.with_peg(self, key: PegKey, peg: Peg) -> State {
+  var book = copy self
+  book.pegs.put(key, peg)
+  book
 }
 
 // The first of those ahead of this card who is due a permanent place and hasn't been rung about it.

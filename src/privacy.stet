@@ -6,8 +6,9 @@ import ./access
 import ./account
 import ./cards { CardPage }
 import ./hut { Hut }
+import ./peg { Peg }
 import ./seasons { Calendar }
-import ./state { Card, Contact, Note, State, UserName }
+import ./state { Card, Contact, Note, PegKey, State, UserName }
 
 // The queries that read the book and don't take `Staff`. Add a case for each new one.
 pub type Question = my_name | calendar | my_card | hut(year: Int?)
@@ -88,7 +89,7 @@ pub fn hides_names(
   before = outcome(() => reply_to(db, user, now, question))
   (own, sees_names) = (access.own_card_id(db, user), access.may_see_names(db, user))
   prove own != id and not sees_names
-  db.cards.put(id, Card { ..card, name })
+  rename(edit db, id, card, name)
   (own_after, sees_names_after) = (access.own_card_id(db, user), access.may_see_names(db, user))
   prove own_after == own and not sees_names_after
   after = outcome(() => reply_to(db, user, now, question))
@@ -113,9 +114,15 @@ pub fn hides_applicants_names(
   if user.role >= 1 or card.account_id == user.id or is_in_the_hut { return proof_only(true) }
   before = outcome(() => reply_to(db, user, now, question))
   (own, sees_names) = (access.own_card_id(db, user), access.may_see_names(db, user))
-  db.cards.put(id, Card { ..card, name })
+  rename(edit db, id, card, name)
   (own_after, sees_names_after) = (access.own_card_id(db, user), access.may_see_names(db, user))
   prove own != id and own_after == own and sees_names_after == sees_names
+  prove every number: Int {
+    if db.pegs.row((db.year(), number)) is some(peg) { peg.holder != id and peg.borrower != id }
+  }
+
+  pegs = db.pegs.all().under(db.year()).to_list()
+  prove every i in 0..pegs.size { pegs[i].1.holder != id and pegs[i].1.borrower != id }
   if own is some(own_id) {
     (held, borrowed) = (db.held_peg(own_id), db.borrowed_peg(own_id))
     prove held?.1.borrower != id and borrowed?.1.holder != id
@@ -125,6 +132,33 @@ pub fn hides_applicants_names(
   prove if question is :hut(_) { identical(before, after) }
   prove if question is :my_card { identical(before, after) }
   proof_only(identical(before, after))
+}
+
+// Offers read the tick on each card, but not its name.
+fn rename(edit db: State, id: Str, card: Card, name: UserName) {
+  proved require db.cards.row(id) == card
+  claim identical(db.offers(), old db.offers())
+  claim every key: PegKey {
+    every kept: Peg {
+      identical(db.with_peg(key, kept).offers(), old db.with_peg(key, kept).offers())
+    }
+  }
+
+  spec was = db
+  db.cards.put(id, Card { ..card, name })
+  prove every key: PegKey {
+    every kept: Peg {
+      identical(db.with_peg(key, kept).offers(), was.with_peg(key, kept).offers())
+    }
+  } by {
+    same_offers(db.with_peg(key, kept), was.with_peg(key, kept))
+  }
+}
+
+proof fn same_offers(db: State, other: State) {
+  require identical(db, State { ..other, cards: db.cards })
+  require every id: Text { db.borrowed_before(id) == other.borrowed_before(id) }
+  claim identical(db.offers(), other.offers())
 }
 
 // This doesn't call `may_see_names`, or a slip there would change the rule too.
