@@ -1,18 +1,7 @@
 # Notes
 
 ## Open questions
-The brief is silent on these. Each has the answer that the app gives today.
-
-- **Can a slip by the secretary be undone?** Not a recorded yes, a removal from the list or a wrong day of applying. A new card with the right day restores a position, but not the record of winters borrowed. The alternative is a correction that the book records.
-- **Who checks that an applicant is new?** Only the secretary, by eye. A second email address gets a second card at the end of the list, which counts as a first-timer and so gets a winter before past borrowers. The alternative is for the secretary to approve applications.
-- **Does a call cover a later place of the same kind?** Yes, all season. Someone whose offer went can accept the next one that they're due without being rung again, even a peg that was added for copying in a member. The alternative is a new call for each offer.
-- **When does copying in end?** With the first season. Until then, the secretary can put a new card on any empty peg, even one that's on offer. After that, a forgotten member has to go through the list.
-- **May a member have their place back if the borrower stops using it?** No. The brief says "once a borrower has accepted", so the peg is lent to the next person instead. That also holds if the secretary recorded the acceptance by mistake.
-- **What does saying no to a permanent place cost?** Nothing. The person keeps their position, and isn't offered that kind of place again until next season.
-- **Who is next for a winter, once everyone has had one?** Whoever has waited longest, however many winters they've had, so one person can get it every year. The alternative is whoever has had fewest.
-- **May a member rest several winters running?** Yes. The secretary can look back at earlier winters in the hut.
-- **What if a member never answers?** They keep their peg, and it's offered to nobody. The secretary is shown whom to chase.
-- **What day does an applicant get if the server's clock has been set back?** That of the last person on the list, if it's later than today. Their date can then be wrong, but they can't get ahead of anyone unless the secretary types an earlier day than today. After a clock has run far ahead, such a day goes before all who have that wrong date, and the dates can't be corrected.
+- **Does someone who withdraws and comes back have to be rung again about a permanent place?** Yes. A call covers the whole season, but a hold ends with a withdrawal, and keeping the call would bring the hold back. The alternative is to let them accept on the old call, with nothing held.
 
 ## Rules that always hold
 A place is a numbered peg in the hut. Everyone in the book has a card, whether or not they have an account.
@@ -42,24 +31,34 @@ A place is a numbered peg in the hut. Everyone in the book has a card, whether o
 | Someone waiting | Also their own position and details, but nobody's name | Answers an offer once the secretary has rung, changes their phone number, leaves the list |
 | A borrower | Also who is on each peg this season | Also hands the winter back |
 | A member | Their own peg and details, and who is on each peg this season | Renews, rests or leaves, changes their phone number |
-| The secretary | Everything. Nobody else sees another's phone number or address, or any of the secretary's notes | Opens seasons, keeps the cards, records anyone's answer, invites and disables swimmers' accounts |
+| The secretary | Everything. Nobody else sees another's phone number or address, or any of the secretary's notes | Opens seasons, keeps and ticks the cards, records anyone's answer, invites and disables swimmers' accounts |
 | An admin | The same | Also gives out roles |
 
 ## Other rules
 - A member can change their answer, even from leaving, until someone else accepts their peg, it's taken down, or the next season opens. But a leaver's change is refused while it would take away a held offer, whoever enters it. Their page says which applies, and names nobody.
 - A permanent offer is held once the secretary records "Didn't pick up" or "Wants to think it over". The hold ends when that person accepts, says no, is passed over or withdraws. Someone who withdraws and comes back has to be rung about a permanent place again.
 - Someone may accept a permanent place while those ahead are still thinking. If one who is due hasn't been rung, the secretary is told whom to ring first, and a swimmer is told to wait for the secretary.
+- A member who never answers keeps their peg, and it's offered to nobody. The secretary is shown whom to chase.
+- A member may rest several winters running. The secretary can look back at earlier winters in the hut.
 - The reply date is a reminder, and a late answer still counts. It can't be set to a day that has passed. Days are those of Finland.
 - Offers are worked out afresh from the book. One that isn't held can go if a member takes their peg back, and a winter is never held. Even a held one can go if the secretary undoes a no, backdates an applicant, takes down a peg or copies a member onto it.
 - Each list on the call sheet starts with the best claim, so a past borrower is below every first-timer who is due a winter.
 - Someone who is due a permanent place isn't offered a winter as well, unless they turn the permanent one down.
+- Once everyone has had a winter, the next goes to whoever has waited longest, however many they've had.
+- A call covers every later offer of that kind in the season. Someone whose offer went can accept the next one without being rung again, and a permanent one is held at once. That includes a peg that was added for copying in a member.
+- Saying no costs no position. The person isn't offered that kind of place again until next season.
 - No answer, or "thinking it over", keeps an offer open until the secretary passes the person over. That counts as a no. The secretary can undo either.
 - The peg that has been resting longest is lent first. A new member gets an empty peg before a leaver's, and an earlier leaver's before a later one's. Both go by the order of the answers, whatever the clock says.
 - A borrower who accepts a permanent place moves to it, and the borrowed peg can be lent again.
+- If a borrower stops using a peg, it's lent to the next person and doesn't go back to its member, even if the yes was recorded by mistake.
 - If a member leaves while their peg is lent, the borrower keeps the winter. The peg becomes a permanent place when the loan ends.
 - The secretary, and nobody else, can tick "Borrowed before this book" on a new applicant's form, and tick or untick it on any card. The call sheet, the waiting list and the person's own page show it. It stays through later seasons, leaving and coming back, and changes no position, permanent offer, loan or record of winters. Cards that were saved before there was a tick are unticked.
 - A winter that's handed back still counts as one borrowed, and nobody borrows twice in a season. Leaving the waiting list hands back a borrowed winter.
 - The list is in order of the day of applying, and then of entry. Only the secretary can give an earlier day, and nobody a later one than today or the last on the list. Someone who comes back starts at the end.
+- If the server's clock has been set back, an applicant gets the day of the last person on the list, where that's later than today. After a clock has run far ahead, an earlier day that the secretary types goes before all who have the wrong date.
+- A recorded yes, a removal from the list and a day of applying can't be undone. A new card with the right day restores a position, but not the record of winters borrowed.
+- Only the secretary checks that an applicant is new, by eye. A second email address gets a second card at the end of the list, which counts as a first-timer unless it's ticked.
+- Members can be copied in throughout the book's first season, onto any empty peg, even one that's on offer. After that, a forgotten member has to go through the list.
 - Seasons open one after another, and none before the calendar year that it starts in. Opening one ends every loan and can't be undone, so while anyone is borrowing it's refused until 1 May of that year. The Season page then says how many are, and from which day it can be opened.
 - The hut has 1 to 500 pegs. The secretary can add one, or take down one that's free for a new member.
 - Someone who is applying or waiting can't save a phone number that has no digit. Members and the secretary can leave one empty.

@@ -5,9 +5,13 @@ An ice swimming club's renewal book. Each season, members renew, rest for a wint
     ADMIN_EMAIL=you@example.com ADMIN_PASSWORD=… stet run --watch    # then open http://127.0.0.1:8081
     stet prove && stet test
 
-Sign in with that address, start the book, and copy in the members and the waiting list. Anyone can create an account, with a code that's mailed to them (`stet run` prints the mail), and gets the card that has their address. The secretary answers for those who never sign in. Admins appoint secretaries under Accounts, and can demote or disable each other. The tests and `--watch` need Node 22.15 or later.
+Sign in with that address, start the book, and copy in the members and the waiting list. Anyone can create an account, with a code that's mailed to them (`stet run` prints the mail), and gets the card that has their address. The secretary answers for those who never sign in. Admins appoint secretaries under Accounts, and can demote or disable each other. The tests and `--watch` need Node 22.15 or later, and the tests of layout need Chromium.
 
 Start reading at src/turns.stet, which says whose turn it is. src/state.stet has the data, src/rules.stet and src/own_business.stet how it may change, and src/access.stet who may see it. The page is in site/.
+
+## Limits
+- A recorded yes, a removal from the waiting list or a day of applying can't be undone.
+- Only the secretary can spot a second card for one person. A second email address gets a card of its own, which counts as a first-timer.
 
 ## What's proved
 The proofs trust Stet's store, and say nothing of a call that panics.
@@ -25,17 +29,27 @@ Pegs and loans:
 
 The first two rest on checks in src/peg.stet that run on every call.
 
+Held offers:
+- When a leaver changes their answer, everyone who was due a permanent place and had been rung about it is still due one. The secretary's other changes can still take such an offer away.
+- Nobody on the list takes a permanent place while someone ahead, who is due one, hasn't been rung about it.
+- Nobody joins the list with a hold from before they withdrew.
+
+The first holds because `choose` tries the change out on every call, and refuses it. That it refuses no more than it must, and that the leaver's page says the same, is only tested.
+
 The waiting list:
 - Nobody's entry is ever edited, and lending a peg leaves the list exactly as it was. So does handing a winter back, though that's a claim on `hand_back` alone.
 - Nobody comes off the list when a season opens, a no is recorded, another person's answer is saved, or someone else joins or leaves. Another change that removes one person counts as their withdrawal, even if it also edits a card or undoes a no. It's only tested that no other mutation makes one.
 - A new entry is never dated before today, or before anyone on the list, unless the secretary gives a day that has passed. No entry is dated after both today and the last on the list.
+- A change that ticks or unticks a saved card leaves the season, the list, the pegs, the calls and the record of winters as they were. So the tick stays when a season opens, or when someone leaves or comes back.
 
 Seasons:
 - Seasons open one after another, and none before the year that it starts in. A new one has no leavers, answers or loans.
+- While anyone is borrowing, no season opens before 1 May of the year that it starts in. Working out the day in Finland is only tested.
 - Pegs, calls and loans are only written in the current season. The record of a borrowed winter is never edited or removed, and no card is removed.
 
 Who may act:
-- Only the secretary changes the season, adds or takes down a peg, records a call or undoes a no.
+- Only the secretary changes the season, adds or takes down a peg, records a call, undoes a no, or ticks or unticks a card.
+- Only the secretary can put someone on the list with a phone number that has no digit, or give such a number to someone who is on it.
 - Only the secretary changes someone else's card, choice, entry on the list or loan, or answers their offer. A swimmer can only answer their own once they've been rung about that kind of place this season.
 
 The rules can't tell what the secretary meant. That their change saves only the answer that they gave, and ends only the loan that they meant to, is only tested.
@@ -46,7 +60,7 @@ A card counts as a swimmer's own if it's tied to their account. That it's the ri
 `State.offers` is proved against src/fairness.stet, which reads the saved rows without the code's helpers:
 - An offer only goes to someone who is waiting and hasn't turned that kind of place down this season.
 - Permanent places go by the day of applying and then by serial number, whoever has borrowed.
-- Winters go to those who have never borrowed in any season before those who have, and otherwise in the same order. Someone who is offered a permanent place isn't offered a winter.
+- Winters go to first-timers ahead of anyone who has borrowed, in any season of this book or by the secretary's tick, and otherwise in the same order. Someone who is offered a permanent place isn't offered a winter.
 - There are never more offers than free places of that kind, and none is left over while someone who could be offered it has no offer that's as good.
 
 That the call sheet and people's own pages show those offers is only tested.
@@ -62,9 +76,9 @@ That covers the four queries that read the book and aren't only for the secretar
 The server checks on every change that nobody has two pegs, that borrowers are on the waiting list and members aren't, and that serial numbers go up in the order of entry. It also checks that a card is only given to the account with its address, and that a new account gets the card that was waiting for it. Those aren't proved. That a card follows when the secretary writes or corrects its address is only tested.
 
 Everything else is only tested:
-- A server that refused everything would keep the rules above. So src/model.tests plays random steps over many winters, as the secretary and with a clock that sometimes goes back, and the server has to accept and show just what a plain book does. That includes which peg each person gets, and the order of the call sheet.
-- src/access.tests checks that the secretary's calls refuse everyone else. It also changes a name, a note, a phone number or an address, and has outsiders try every read and write to see if they can tell.
-- Scenes cover a member and a borrower acting at once, old screens, lost replies, crashes, a clock that's set back, and all of the page.
+- A server that refused everything would keep the rules above. So src/model.tests plays random steps over many winters, as the secretary and with a clock that sometimes goes back, and the server has to accept and show just what a plain book does. That includes which peg each person gets, which leavers are held, the days on which a season can open, and the order of the call sheet. It also checks that someone who has been rung only loses a permanent offer by their own act or the secretary's.
+- src/access.tests checks that the secretary's calls refuse everyone else. It also changes a name, a note, a phone number or an address, and has outsiders try every read and write to see if they can tell. That includes the refusals about a hold.
+- Scenes cover a member and a borrower acting at once, a leaver's renewal racing the first call about their peg, old screens, lost replies, crashes, a clock that's set back, and all of the page. src/phone_layout.tests lays the main screens out on a small phone.
 
 ## Stet's parts
 The page uses the starter's look, data_table, dialog, toasts, tabs, menus, avatar and icons. It leaves out sortable, since nobody may reorder the waiting list, and combobox, since people are found by the tables' search. Every button has words and there are few commands, so it has no tooltips or shortcuts.
