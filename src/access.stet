@@ -60,7 +60,7 @@ pub fn check_may_answer(db: State, user: User, id: Str, kind: Kind) {
   }
 }
 
-// Only the secretary is told who it is that hasn't been.
+// A yes to a permanent place has to wait for this. Only the secretary is told whom to ring.
 pub fn check_those_ahead_were_rung(db: State, user: User, id: Str) {
   ahead = db.first_to_ring_before(id) else return
   if is_secretary(user) {

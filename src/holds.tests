@@ -175,3 +175,17 @@ test "an offer's page says whether it's held, and whom a yes waits for" with tes
     expect secretary.has_text(css("body"), "Ring Aino first.")
   })
 }
+
+test "a leaver whose peg is lent isn't held by an offer of someone else's" with test_tabs {
+  play(() => {
+    club = club_of_three(leavers: ["Maija"])
+    club.ring("Aino", :permanent, :thinking)
+    club.choose("Riitta", :rest)
+    club.accept("Eero", :winter)
+    club.choose("Riitta", :leave)
+    tab = joined("riitta").open_tab("/")
+    expect tab.has_text(css(".outcome"), "the answer can still change to resting")
+    tab.click("Rest for a winter")
+    expect club.card("Riitta").place?.choice == :rest and club.due(:permanent) == ["Aino"]
+  })
+}

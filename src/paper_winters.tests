@@ -113,3 +113,15 @@ test "nobody can change their own tick, or lose it by leaving and coming back" {
     expect club.card("Aino").details.borrowed_before
   })
 }
+
+test "the call sheet gives both a tick and the winters borrowed in this book" with test_tabs {
+  play(() => {
+    club = club_of_three()
+    club.choose("Riitta", :rest)
+    club.accept("Aino", :winter)
+    club.tick("Aino", true)
+    club.choose("Maija", :leave)
+    expect club.secretary.open_tab("/calls").texts(css(".reason"))
+      == ["No. 1 · waiting since Oct 1, 2024 · borrowed 1 winter, and before this book"]
+  })
+}

@@ -77,6 +77,7 @@ export mutation choose(
   seen: Seen<Answer>,
   choice: Choice,
 ) {
+  // The proof of that rule in rules.stet needs this stated here.
   claim if succeeds { state.held_offers_stay(old db, db) }
 
   _ = access.card(db, user, id)
