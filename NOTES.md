@@ -1,7 +1,9 @@
 # Notes
 
 ## Open questions
-- **Does someone who withdraws and comes back have to be rung again about a permanent place?** Yes. A call covers the whole season, but a hold ends with a withdrawal, and keeping the call would bring the hold back. The alternative is to let them accept on the old call, with nothing held.
+- **If the secretary edits the notice after sending, which reply date and message does a link show?** The new ones, as a member's own page does, so that a correction reaches everyone. A letter that's still waiting gets them too. The alternative is to keep a copy with each letter.
+- **Which day is a letter from, if it had to wait overnight?** The day on which it went, or while it's waiting, the day on which it was written. So sending again during an outage of over a day adds a second letter, and both go. The alternative is to skip anyone who has a letter waiting, however old.
+- **Does someone who withdraws and comes back have to be rung again about a winter too?** No. I took rule 17 to be the answer to the last question, which was about a permanent place. A winter is never held, so the season's earlier call still covers it.
 
 ## Rules that always hold
 A place is a numbered peg in the hut. Everyone in the book has a card, whether or not they have an account.
@@ -15,28 +17,35 @@ A place is a numbered peg in the hut. Everyone in the book has a card, whether o
 7. Permanent places are offered in the order of the waiting list, even to someone who is borrowing.
 8. Nobody who has borrowed, in this book or by the secretary's tick, is offered a winter while a first-timer who wants one goes without.
 9. There are never more offers than places, and a place only goes to someone whose turn it is. The one exception is copying in the club's existing members onto empty pegs, in the book's first season.
-10. Only the member or the secretary can make a member's choice, and only the person or the secretary can take someone off the list or end their loan.
+10. Only the member, on their own page or by their link, or the secretary can make a member's choice, and only the person or the secretary can take someone off the list or end their loan.
 11. Past seasons and the record of who has borrowed are never rewritten. That record has every winter that was lent, and no other.
 12. A peg isn't given away or taken down while a borrower is on it.
 13. Only the secretary changes the season, and it only moves forward by one.
 14. A borrower is always on the waiting list, and a member never is.
 15. A leaver's change of mind never takes a permanent place from someone who has been rung about it, and nobody accepts one past a person who is due one and hasn't been rung.
 16. Opening a season never ends a loan before 1 May.
+17. Someone who withdraws and comes back has to be rung again about a permanent place.
+18. A link serves one member, in the season that it was sent in, and can change nothing but their answer. Once dead, it never works again.
+19. An answer by link obeys every rule that an answer on the member's own page does.
+20. A member's mail goes only to the address then on their card. No mail or link shows anyone else's name or details, beyond what the secretary's message says.
+21. No answer waits on mail, or fails because of it.
+22. The checks on saving learn only single facts about a phone number or an address, and nothing of a note. Mailing reads only the address.
 
 ### Who may see and do what
 | Who | Sees | Does |
 |-|-|-|
 | A visitor | The sign-in form | Creates an account |
+| Whoever has a member's link, signed in or not | That member's name, peg and answer, the winter, the reply date and the secretary's message | Renews, rests or leaves for that member |
 | Anyone with an account | The season, the secretary's message, how each peg is used, and how many are waiting | Joins the end of the waiting list |
 | Someone waiting | Also their own position and details, but nobody's name | Answers an offer once the secretary has rung, changes their phone number, leaves the list |
 | A borrower | Also who is on each peg this season | Also hands the winter back |
 | A member | Their own peg and details, and who is on each peg this season | Renews, rests or leaves, changes their phone number |
-| The secretary | Everything. Nobody else sees another's phone number or address, or any of the secretary's notes | Opens seasons, keeps and ticks the cards, records anyone's answer, invites and disables swimmers' accounts |
+| The secretary | Everything. Nobody else sees another's phone number or address, or any of the secretary's notes | Opens seasons, sends the letters, cancels links, keeps and ticks the cards, records anyone's answer, invites and disables swimmers' accounts |
 | An admin | The same | Also gives out roles |
 
 ## Other rules
 - A member can change their answer, even from leaving, until someone else accepts their peg, it's taken down, or the next season opens. But a leaver's change is refused while it would take away a held offer, whoever enters it. Their page says which applies, and names nobody.
-- A permanent offer is held once the secretary records "Didn't pick up" or "Wants to think it over". The hold ends when that person accepts, says no, is passed over or withdraws. Someone who withdraws and comes back has to be rung about a permanent place again.
+- A permanent offer is held once the secretary records "Didn't pick up" or "Wants to think it over". The hold ends when that person accepts, says no, is passed over or withdraws.
 - Someone may accept a permanent place while those ahead are still thinking. If one who is due hasn't been rung, the secretary is told whom to ring first, and a swimmer is told to wait for the secretary.
 - A member who never answers keeps their peg, and it's offered to nobody. The secretary is shown whom to chase.
 - A member may rest several winters running. The secretary can look back at earlier winters in the hut.
@@ -63,3 +72,14 @@ A place is a numbered peg in the hut. Everyone in the book has a card, whether o
 - The hut has 1 to 500 pegs. The secretary can add one, or take down one that's free for a new member.
 - Someone who is applying or waiting can't save a phone number that has no digit. Members and the secretary can leave one empty.
 - A card belongs to the account that has its email address, so no two cards share an address. A card can't hold an address with letters such as ä, so the secretary answers for someone who has no other.
+
+### Letters and receipts
+- "Send the letters" first says how many will go, and which of those who haven't answered have no address. It's refused if the site has no mail set up. Opening a season sends nothing.
+- Each member who has an address and hasn't answered gets their own letter, with the winter, their peg, the reply date, the secretary's message and a new link. It skips anyone who has a sent or waiting letter from today whose link still works. One that failed today doesn't count.
+- "Members to chase" shows no address, no working letter, waiting to go, sent (with the day) or failed. That goes by the newest letter whose link works. The secretary can record an answer there, and is warned before a Leave.
+- Opening a link changes nothing and signs nobody in. It can be used again, even after the reply date. If the peg is lent, its page says that "someone" has it.
+- All of a member's links work until the next season opens, they lose the peg, their card's address is changed or removed, or the secretary presses "Cancel their links". Getting the address or a peg back doesn't revive them. A dead link and a made-up one show the same page.
+- A member is mailed a receipt whenever their answer is changed, whoever changes it, and once a season when their peg is first lent. These have no link. Saving the same answer, taking a permanent place and a new season send none.
+- A receipt has the answer that was saved by that change. A member's receipts go in order, so the last to be sent is the one that stands. One that finds no address on the card is dropped.
+- Unsent mail survives a restart, and is tried for three days from when it was written, even if the relay refuses the address. It then counts as failed, which for a receipt is only logged. A waiting letter is dropped if its member has answered or its link has died.
+- A mail can arrive twice, if the server stops just as the relay takes it.
