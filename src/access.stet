@@ -88,6 +88,13 @@ pub fn card_with_email(db: State, address: Email) -> Text? {
   db.contacts.all().keys().first_where(id => unlocked(db, id).email == address)
 }
 
+// Whether a card's phone number has a digit, which is all that the rules may know of it.
+pub fn has_number(db: State, id: Str) -> Bool {
+  stored = db.contacts.get(id) else return false
+  found = stored.read(private_rows.read_as(id)) else return false
+  found.phone.bytes.any(c => c.is_digit())
+}
+
 // This is here since it has to keep a note that the user may not read.
 pub fn set_phone(edit db: State, user: User, id: Str, phone: Phone) {
   _ = card(db, user, id)

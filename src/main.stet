@@ -23,8 +23,11 @@ claim never uses private_rows.read_as except [
   access.contact,
   access.set_phone,
   access.card_with_email,
-  state.State.rules,
+  access.has_number,
 ]
+
+// A fact that's given out for the rules goes to nothing else.
+claim never uses access.has_number except [state.State.rules]
 
 fn main() {
   system.private_file_modes()  // so that this machine's other users can't read what it saves

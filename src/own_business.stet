@@ -113,10 +113,7 @@ fn those_waiting_can_be_rung(before: State, after: State) -> Bool {
 }
 
 fn State.is_reachable_if_waiting(self, card_id: Str) -> Bool {
-  if not @tickets.has(card_id) { return true }
-  stored = @contacts.get(card_id) else return false
-  contact = stored.read(private_rows.read_as(card_id)) else return false
-  contact.phone.bytes.any(c => c.is_digit())
+  not @tickets.has(card_id) or access.has_number(self, card_id)
 }
 
 fn State.is_open_call(self, key: (Int, Text, Text)) -> Bool {
