@@ -88,6 +88,9 @@ pub fn card_with_email(db: State, address: Email) -> Text? {
   db.contacts.all().keys().first_where(id => unlocked(db, id).email == address)
 }
 
+// This is all that mailing may know of a contact.
+pub fn mailing_address(db: State, id: Str) -> Email? { unlocked(db, id).email }
+
 // Whether a card's phone number has a digit, which is all that the rules may know of it.
 pub fn has_number(db: State, id: Str) -> Bool {
   stored = db.contacts.get(id) else return false

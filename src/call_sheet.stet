@@ -20,7 +20,7 @@ pub data Call {
   last: LastCall?,
 }
 
-pub data SilentMember { key id: Text, name: Text, phone: Text, peg: Int }
+pub data SilentMember { key id: Text, name: Text, phone: Text, year: Int, peg: Int }
 
 pub data CallSheet {
   free: FreePlaces,
@@ -68,6 +68,7 @@ fn silent_members(db: State, user: User) -> List<SilentMember> {
       id,
       name: db.name_on(id),
       phone: access.contact(db, user, id).phone,
+      year: key.0,
       peg: key.1,
     })
   })

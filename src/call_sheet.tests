@@ -1,8 +1,9 @@
 import calls { Edit }
 import test_tabs { BrowserTab, css }
 import server/scenarios { wait }
+import ./account { joined }
 import ./cards
-import ./club { Club, club_with_a_resting_member }
+import ./club { Club, club_of_three, club_with_a_resting_member }
 import ./contacts { Details }
 import ./main { play }
 
@@ -127,5 +128,37 @@ test "the last call's line stays inside its card on a phone" {
     tab = club.secretary.open_tab("/calls")
     tab.resize(each(320, 390), 800)
     expect not tab.overflows_horizontally(css(".call"))
+  })
+}
+
+test "the secretary records the answers of members to chase, and is warned before a Leave" {
+  play(() => {
+    club = club_of_three()
+    tab = club.secretary.open_tab("/calls")
+    tab.click("Riitta renews")
+    tab.click("Olli leaves")
+    expect tab.is_visible("Give up peg 2 for good?")
+    tab.click("Cancel")
+    expect tab.texts(css(".silent div a")) == ["Maija", "Olli"]
+    tab.click("Olli leaves")
+    tab.click("Give it up")
+    tab.click("Maija rests")
+    expect tab.count(css(".silent")) == 0
+    expect ["Maija", "Olli", "Riitta"].map(name => club.card(name).place?.choice else never)
+      == [:rest, :leave, :renew]
+  })
+}
+
+test "a member's own answer isn't replaced by one of the secretary's that was on its way" {
+  play(() => {
+    (club, olli) = (club_of_three(), joined("olli"))
+    tab = club.secretary.open_tab("/calls")
+    tab.click("Olli leaves")
+    tab.set_network(:late_request(2s))
+    tab.click("Give it up")
+    olli.send(club.choosing("Olli", :renew))
+    wait(5s)
+    expect tab.has_text(css("body"), "changed")
+    expect club.card("Olli").place?.choice == :renew
   })
 }

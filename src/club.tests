@@ -63,9 +63,17 @@ pub fn Club.add_waiting(edit self, names: [Str], since: Str = "2024-10-01") {
 
 // Ticks or unticks "Borrowed before this book".
 pub fn Club.tick(self, name: Str, borrowed_before: Bool) {
+  @rewrite(name, saved => Details { ..saved, borrowed_before })
+}
+
+// An empty address removes the one that's there.
+pub fn Club.set_address(self, name: Str, address: Str) {
+  @rewrite(name, saved => Details { ..saved, email: Email.read(address) })
+}
+
+pub fn Club.rewrite(self, name: Str, change: fn(Details) -> Details) {
   saved = @card(name).details
-  change = Edit.of(saved, Details { ..saved, borrowed_before })
-  _ = @secretary.send(Server.cards.update(@id(name), change))
+  _ = @secretary.send(Server.cards.update(@id(name), Edit.of(saved, change(saved))))
 }
 
 pub fn Club.line(self) -> List<Text> { @secretary.send(Server.waiting.list()).map(row => row.name) }
@@ -95,6 +103,15 @@ pub fn club_of_three(leavers: [Str] = []) -> Club {
   var club = Club(3, ["Maija", "Olli", "Riitta"])
   club.add_waiting(["Aino", "Eero", "Pia"])
   for name in leavers { club.choose(name, :leave) }
+  club
+}
+
+// Maija, Olli, Riitta and Seppo have pegs 1 to 4, and Aino and Eero are waiting. Seppo has no
+// address.
+pub fn club_of_four() -> Club {
+  var club = Club(4, ["Maija", "Olli", "Riitta", "Seppo"])
+  club.add_waiting(["Aino", "Eero"])
+  club.set_address("Seppo", "")
   club
 }
 

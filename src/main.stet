@@ -14,6 +14,7 @@ import server/private_rows
 import server/saved_state
 import ./access
 import ./people
+import ./post
 import ./privacy  // so that its claims are proved
 import ./routes
 import ./state { database }
@@ -24,10 +25,12 @@ claim never uses private_rows.read_as except [
   access.set_phone,
   access.card_with_email,
   access.has_number,
+  access.mailing_address,
 ]
 
-// A fact that's given out for the rules goes to nothing else.
+// What's given out for the rules, or for mailing, goes to nothing else.
 claim never uses access.has_number except [state.State.rules]
+claim never uses access.mailing_address except [post.send_queued]
 
 fn main() {
   system.private_file_modes()  // so that this machine's other users can't read what it saves

@@ -4,6 +4,7 @@ import calls
 import server/backend { Staff, Tx, User }
 import ./access
 import ./peg { Peg }
+import ./post
 import ./state { Loan, Outcome, PhoneCall, State }
 import ./turns { Kind }
 
@@ -18,7 +19,7 @@ export mutation accept(user: User, edit db: State, edit tx: Tx, offer: Offer) {
       access.check_those_ahead_were_rung(db, user, offer.id)
       give_peg(edit db, tx, offer.id)
     }
-    :winter => lend_peg(edit db, offer.id)
+    :winter => lend_peg(edit db, edit tx, offer.id)
   }
 
   db.phone_calls.remove((db.year(), offer.id, offer.kind.name))
@@ -31,10 +32,13 @@ fn give_peg(edit db: State, tx: Tx, id: Str) {
   db.tickets.remove(id)
 }
 
-fn lend_peg(edit db: State, id: Str) {
+fn lend_peg(edit db: State, edit tx: Tx, id: Str) {
   (key, peg) = db.peg_to_lend() else panic("an offer has a place")
   db.pegs.put(key, peg.lent_to(id))
   db.loans.insert((id, key.0), Loan { peg: key.1 })
+  if not peg.was_lent and peg.holder is some(member) {
+    post.add_receipt(edit db, edit tx, member, key, :lent)
+  }
 }
 
 export mutation decline(user: User, edit db: State, edit tx: Tx, offer: Offer) {

@@ -5,6 +5,7 @@ import server/backend { Staff, Tx, User }
 import ./access
 import ./contacts { Details, add_card }
 import ./peg { Choice, Peg }
+import ./post
 import ./state { State }
 
 // A member's peg in one season. `borrower` is a name. A leaver can't change their answer while it
@@ -96,6 +97,7 @@ export mutation choose(
   }
 
   db.pegs.put(key, peg)
+  post.add_receipt(edit db, edit tx, id, key, :answered(choice))
 }
 
 // Pegs go in the order of their members' answers. This is now, unless the server's clock has stood

@@ -8,6 +8,7 @@ import ./cards
 import ./hut
 import ./offers
 import ./people
+import ./post
 import ./renewals
 import ./reset
 import ./seasons
@@ -36,6 +37,7 @@ pub fn add(edit router: backend.Router) {
   backend.add_sign_out(edit router, database)
   router.background(() => account_mail.send_codes(database))
   router.background(() => account_mail.send_links(database))
+  post.send_queued(edit router)
 }
 
 // Says who sent each request.

@@ -18,6 +18,7 @@ pub State is saved_state.Stored {
       tickets: _,
       loans: _,
       phone_calls: _,
+      receipts: _,
     } = after
 
     keep_to_own_business(before, after, edit tx)

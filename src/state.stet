@@ -13,7 +13,7 @@ import server/saved_state { Tx }
 import server/store
 import ./access
 import ./club_time { day_of }
-import ./peg { Peg }
+import ./peg { Choice, Peg }
 import ./roles { Role }
 import ./turns { Candidate, FreePlaces, Kind }
 
@@ -80,6 +80,11 @@ pub data PhoneCall { outcome: Outcome, tries: Int, at: Moment }
 // `year` is the one that the season starts in.
 pub data Season { year: Int, is_first: Bool, reply_by: time.Date, message: Note }
 
+// What has happened to a member's peg, which they're mailed about.
+pub type News = answered(Choice) | lent
+
+pub data Receipt { peg: PegKey, news: News, written_at: Moment }
+
 pub type State {
   pub names: store.Table<Text, UserName> = store.Table(),  // by account id
   pub season: Season? = none,  // the current one, which a new book doesn't have yet
@@ -91,6 +96,9 @@ pub type State {
 
   // By year, card and the name of a kind of place.
   pub phone_calls: store.Table<(Int, Text, Text), PhoneCall> = store.Table(),
+
+  // Those that have yet to go, by card and serial number.
+  pub receipts: store.Table<(Text, Text), Receipt> = store.Table(),
 }
 
 pub State is store.Tables

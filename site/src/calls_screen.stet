@@ -6,8 +6,9 @@ import ../../src/offers
 import ../../src/seasons
 import ../../src/turns { Kind }
 import ./call_row { CallRow }
+import ./chase_row { ChaseRow }
 import ./layout { Shell }
-import ./words { PhoneLink, kind_words, outcome_words }
+import ./words { kind_words, outcome_words }
 
 view CallsScreen() at "/calls" in Shell {
   live calendar = await Server.seasons.current()
@@ -74,13 +75,8 @@ view Offers(kind: Kind, places: Int, due: List<Call>, children: view()) {
 view SilentMembers(members: List<SilentMember>, children: view()) {
   <section class="card stack silent">
     <hgroup><h2>"Members to chase"</h2>children()</hgroup>
-    <ul class="list">
-      for member in members {
-        <li>
-          <div><a href="/book/{member.id}">{member.name}</a><small>"Peg {member.peg}"</small></div>
-          <PhoneLink phone={member.phone}/>
-        </li>
-      }
+    <ul class="list" tabindex="-1">
+      for member in members { <ChaseRow member={member}/> }
     </ul>
   </section>
 }

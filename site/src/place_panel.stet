@@ -61,7 +61,7 @@ view ChoiceButton(choice: Choice, place: Place, label: Str, children: view(), ..
   </button>
 }
 
-fn confirm_leaving(peg: Int) -> Bool {
+pub fn confirm_leaving(peg: Int) -> Bool {
   await dialog.confirm(
     "Give up peg {peg} for good?",
     detail: "It can be held for the next in line once they've been rung, which may have happened already. This answer then can't change. Once someone has accepted it, the only way back is the end of the waiting list.",

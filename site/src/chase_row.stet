@@ -1,0 +1,41 @@
+// One member who hasn't answered, with a button for each thing that they may say on the phone.
+import calls { Seen }
+import widgets/toasts
+import ../../src/call_sheet { SilentMember }
+import ../../src/peg { Choice }
+import ../../src/renewals { Answer }
+import ./place_panel { confirm_leaving }
+import ./words { PhoneLink, choice_words }
+
+pub view ChaseRow(member: SilentMember) {
+  <li class="chase" tabindex="-1">
+    <div><a href="/book/{member.id}">{member.name}</a><small>"Peg {member.peg}"</small></div>
+    <PhoneLink phone={member.phone}/>
+    <span class="row answers">
+      <button
+        class="small"
+        aria-label="{member.name} renews"
+        on.click={await record(member, :renew)}
+      >
+        "Renew"
+      </button>
+      <button class="small" aria-label="{member.name} rests" on.click={await record(member, :rest)}>
+        "Rest"
+      </button>
+      <button
+        class="small"
+        aria-label="{member.name} leaves"
+        on.click={await record(member, :leave)}
+      >
+        "Leave"
+      </button>
+    </span>
+  </li>
+}
+
+fn record(take member: SilentMember, choice: Choice) {
+  if choice is :leave and not await confirm_leaving(member.peg) { return }
+  seen = Seen.of(Answer { year: member.year, choice: :undecided })
+  await Server.renewals.choose(member.id, seen, choice)
+  toasts.show("{member.name}: {choice_words(choice).lower_ascii()}.")
+}
