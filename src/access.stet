@@ -91,6 +91,8 @@ pub fn card_with_email(db: State, address: Email) -> Text? {
 // This is all that mailing may know of a contact.
 pub fn mailing_address(db: State, id: Str) -> Email? { unlocked(db, id).email }
 
+pub fn has_address(db: State, id: Str) -> Bool { mailing_address(db, id) is not none }
+
 // Whether a card's phone number has a digit, which is all that the rules may know of it.
 pub fn has_number(db: State, id: Str) -> Bool {
   stored = db.contacts.get(id) else return false

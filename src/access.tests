@@ -7,6 +7,7 @@ import ./account { joined, signed_in }
 import ./cards
 import ./club { Club, club_of_three, club_with_a_resting_member, day, details_for, notice_for }
 import ./contacts { Details }
+import ./letters
 import ./main { play }
 import ./offers { Offer }
 import ./people { invited }
@@ -145,6 +146,7 @@ fn try_every_write(outsider: TestClient, id: Str, guess: Details) {
   _ = outsider.post_call(Server.renewals.add_member(guess))
   _ = outsider.post_call(Server.waiting.add_applicant(guess, stake.applied_on))
   _ = outsider.post_call(Server.seasons.update_notice(2026, Edit.of(notice, notice)))
+  _ = outsider.post_call(Server.letters.send(2026))
   for call in [
     Server.hut.add_peg(2026),
     Server.hut.take_down(2026, 1),

@@ -1,7 +1,8 @@
 // The secretary's list of whom to ring.
 import time
-import server/backend { Staff, User }
+import server/backend { Now, Staff, User }
 import ./access
+import ./letters { LetterStatus }
 import ./offers { Offer }
 import ./state { Outcome, State }
 import ./turns { FreePlaces, Kind }
@@ -20,7 +21,14 @@ pub data Call {
   last: LastCall?,
 }
 
-pub data SilentMember { key id: Text, name: Text, phone: Text, year: Int, peg: Int }
+pub data SilentMember {
+  key id: Text,
+  name: Text,
+  phone: Text,
+  year: Int,
+  peg: Int,
+  letter: LetterStatus,
+}
 
 pub data CallSheet {
   free: FreePlaces,
@@ -29,9 +37,9 @@ pub data CallSheet {
   silent: List<SilentMember>,
 }
 
-export query current(staff: Staff, db: State) -> CallSheet {
+export query current(staff: Staff, now: Now, db: State) -> CallSheet {
   (user, offered) = (User.of_staff(staff), db.offers())
-  var sheet = CallSheet { free: db.free_places(), silent: silent_members(db, user) }
+  var sheet = CallSheet { free: db.free_places(), silent: silent_members(db, user, now) }
   for index, (id, ticket) in db.waiting_line() {
     contact = access.contact(db, user, id)
     for kind in Kind.all {
@@ -60,16 +68,13 @@ export query current(staff: Staff, db: State) -> CallSheet {
   sheet
 }
 
-fn silent_members(db: State, user: User) -> List<SilentMember> {
-  db.current_pegs().filter_map(((key, peg)) => {
-    id = try peg.holder
-    if peg.choice is not :undecided { return none }
-    some(SilentMember {
-      id,
-      name: db.name_on(id),
-      phone: access.contact(db, user, id).phone,
-      year: key.0,
-      peg: key.1,
-    })
+fn silent_members(db: State, user: User, now: Moment) -> List<SilentMember> {
+  db.silent_members().map(((id, peg)) => SilentMember {
+    id,
+    name: db.name_on(id),
+    phone: access.contact(db, user, id).phone,
+    year: db.year(),
+    peg,
+    letter: letters.status_of(db, id, now),
   })
 }

@@ -7,6 +7,7 @@ import ./account { signed_in }
 import ./call_sheet
 import ./cards { CardPage }
 import ./contacts { Details }
+import ./letters { LetterStatus }
 import ./offers { Offer }
 import ./peg { Choice }
 import ./renewals { Answer }
@@ -113,6 +114,14 @@ pub fn club_of_four() -> Club {
   club.add_waiting(["Aino", "Eero"])
   club.set_address("Seppo", "")
   club
+}
+
+// Returns how many were written.
+pub fn Club.send_letters(self, year: Int = 2026) -> Int { @secretary.send(Server.letters.send(year)) }
+
+// What "Members to chase" shows.
+pub fn Club.to_chase(self) -> List<(Text, LetterStatus)> {
+  @secretary.send(Server.call_sheet.current()).silent.map(member => (member.name, member.letter))
 }
 
 // The names on the call sheet for one kind of place, from the top.

@@ -4,6 +4,12 @@ import server/scenarios { Checkpoint, checkpoint, wait }
 // `to` is the part of the address before the @, in lower case.
 pub data Arrived { to: Text, subject: Text, text: Text }
 
+// The code in a letter's link.
+pub fn Arrived.code(self) -> Text {
+  @text.lines().filter_map(line => line.strip_prefix("https://app.example/letter#")).first()
+    else panic("this mail has no link")
+}
+
 pub data Inbox { since: Checkpoint }
 
 pub fn Inbox.new() -> Inbox { Inbox { since: checkpoint() } }

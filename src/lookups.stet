@@ -246,3 +246,19 @@ pub fn State.first_to_ring_before(self, card_id: Str) -> Text? {
 
   none
 }
+
+// ## Letters
+
+// Whether this letter's link works.
+pub fn State.is_working(self, letter: Letter) -> Bool { letter.year == @year() }
+
+pub fn State.working_letters(self, card_id: Str) -> List<Letter> {
+  @letters.all_with_key(it => it.member, (@year(), card_id)).values().filter(it => @is_working(it))
+}
+
+// The members who haven't answered, and their pegs' numbers.
+pub fn State.silent_members(self) -> List<(Text, Int)> {
+  @current_pegs().filter_map(((key, peg)) => {
+    if peg.choice is :undecided { some((try peg.holder, key.1)) } else { none }
+  })
+}

@@ -1,12 +1,36 @@
 // What the book's mails to members say, and where each goes. post.stet sends them.
 import email { Email }
+import time
 import ../share/winters { winter_name }
 import ./access
 import ./club_time { day_of }
 import ./peg { Choice }
-import ./state { Receipt, State }
+import ./state { Receipt, State, letter_key }
 
 pub data Mail { to: Email, subject: Text, text: Text }
+
+// Returns the letter whose link has this code, or none if that has died or its member has answered.
+// A browser doesn't send what follows the # to any server, so the code stays out of access logs.
+pub fn letter(db: State, site_url: Href, code: Str) -> Mail? {
+  saved = try db.letters.get(letter_key(code))
+  (key, peg) = try db.held_peg(saved.card_id)
+  if not db.is_working(saved) or peg.choice is not :undecided { return none }
+  season = try db.season
+  (winter, link): (Text, Href) = (winter_name(season.year), "{site_url}/letter#{code}")
+  paragraphs: List<Text> = [
+    "Hei, {db.name_on(saved.card_id)}.",
+    "Will you swim in the winter of {winter}? Yours is peg {key.1}. Please renew, rest for a winter or leave by {date_words(season.reply_by)}, at this link:",
+    "{link}",
+    "It needs no account. Anyone who has it can answer for you, so don't pass it on.",
+    if season.message.is_blank() { "" } else { "From the secretary:\n{season.message}" },
+  ]
+
+  Mail {
+    to: try access.mailing_address(db, saved.card_id),
+    subject: "Will you swim in {winter}?",
+    text: paragraphs.filter(it => not it.is_empty()).join("\n\n") + "\n",
+  }
+}
 
 // Returns none if the card has no address.
 pub fn receipt(db: State, card_id: Str, saved: Receipt) -> Mail? {
@@ -16,7 +40,7 @@ pub fn receipt(db: State, card_id: Str, saved: Receipt) -> Mail? {
   (subject, news): (Text, Text) = match saved.news {
     :answered(choice) => (
       "Your answer for {winter}: {answer_words(choice)}",
-      "On {day_of(saved.written_at)}, your answer for peg {peg} in {winter} was saved as: {answer_words(choice)}.",
+      "On {date_words(day_of(saved.written_at))}, your answer for peg {peg} in {winter} was saved as: {answer_words(choice)}.",
     )
     :lent => (
       "Peg {peg} is lent for {winter}",
@@ -37,3 +61,10 @@ table answer_words(choice: Choice) -> Str {
   :rest      => "Rest for a winter"
   :leave     => "Leave the club"
 }
+
+const months: List<Text> = [
+  "January", "February", "March", "April", "May", "June", "July", "August", "September", "October",
+  "November", "December",
+]
+
+fn date_words(day: time.Date) -> Text { "{day.day} {months[day.month - 1]} {day.year}" }

@@ -1,13 +1,32 @@
 // Sends the mail that changes have left to go. It's saved with the change that causes it, and sent
 // afterward, so no change waits for the relay or fails with it.
+import codec
 import logging
 import smtp
 import server/backend { Tx }
 import server/jobs
 import server/mail
 import ./account_mail
+import ./club_time { day_of }
 import ./mails { Mail }
-import ./state { database, News, PegKey, Receipt, State }
+import ./state { database, Delivery, Letter, News, PegKey, Receipt, State, letter_key }
+
+// A job holds the code for a letter's link, which is saved nowhere else.
+data Letters {}
+Letters is jobs.Queue { name = "letters" }
+
+pub fn add_letter(edit db: State, edit tx: Tx, card_id: Str) {
+  code = codec.hex(Random.bytes(16))
+  db.letters.insert(letter_key(code), Letter {
+    card_id,
+    year: db.year(),
+    serial: tx.new_id(),
+    written_at: tx.now,
+    day: day_of(tx.now),
+  })
+
+  Letters {}.add(edit tx, card_id, code)
+}
 
 // A job holds a card's id, and sends that member's oldest receipt. They have one job at a time, so
 // that an earlier answer never arrives after a later one.
@@ -23,16 +42,29 @@ pub fn add_receipt(edit db: State, edit tx: Tx, card_id: Str, peg: PegKey, news:
 pub fn send_queued(edit router: backend.Router) {
   // `try_to_send` keeps the deadline, since a queue that gives up saves nothing in the book.
   options = jobs.Options { give_up: :not_ever }
+  router.background(() => Letters {}.run(database, :one_peer, send_letter, save_delivery, options: options))
   router.background(
     () => Receipts {}.run(database, :one_peer, send_receipt, remove_receipt, options: options)
   )
 }
 
+fn send_letter(job: jobs.Job<Text>) -> Delivery {
+  letter = database.state().letters.get(letter_key(job.value)) else panic("a job has a letter")
+  try_to_send(letter.written_at, (db, site_url) => mails.letter(db, site_url, job.value))
+}
+
+fn save_delivery(edit db: State, edit tx: Tx, code: Text, delivery: Delivery) {
+  _ = db.letters.update(letter_key(code), letter => {
+    letter.delivery = delivery
+    if delivery is :sent { letter.day = day_of(tx.now) }
+  })
+}
+
 // Returns the serial number of the receipt that's done with.
 fn send_receipt(job: jobs.Job<Text>) -> Text {
   (key, receipt) = oldest_receipt(database.state(), job.value)
-  fate = try_to_send(receipt.written_at, (db, _) => mails.receipt(db, job.value, receipt))
-  if fate is :failed {
+  delivery = try_to_send(receipt.written_at, (db, _) => mails.receipt(db, job.value, receipt))
+  if delivery is :failed {
     logging.warn("a receipt for card {job.value} couldn't be sent")
   }
 
@@ -48,13 +80,11 @@ fn remove_receipt(edit db: State, edit tx: Tx, card_id: Text, serial: Text) {
   if db.receipts.count_under(card_id) > 0 { Receipts {}.add(edit tx, card_id, card_id) }
 }
 
-type Fate = sent | failed | dropped
-
-fn is_overdue(written_at: Moment, now: Moment) -> Bool { now - written_at >= 72h }
+pub fn is_overdue(written_at: Moment, now: Moment) -> Bool { now - written_at >= 72h }
 
 // `compose` is given the book and the site's address, and returns none if the mail is no longer
 // wanted. If this fails, it's called again later.
-fn try_to_send(written_at: Moment, compose: fn(State, Href) -> Mail?) -> Fate {
+fn try_to_send(written_at: Moment, compose: fn(State, Href) -> Mail?) -> Delivery {
   if is_overdue(written_at, Clock.now()) { return :failed }
   (mailer, site_url) = account_mail.read_settings()
   wanted = compose(database.state(), site_url) else return :dropped

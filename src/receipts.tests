@@ -19,7 +19,7 @@ test "a changed answer gets one receipt, whoever saves it, and the same answer g
       and receipt.text.lines() == [
         "Hei, Olli.",
         "",
-        "On 2027-03-01, your answer for peg 2 in 2026–27 was saved as: Rest for a winter.",
+        "On 1 March 2027, your answer for peg 2 in 2026–27 was saved as: Rest for a winter.",
         "",
         "If that isn't right, ask the secretary.",
       ]

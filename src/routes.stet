@@ -6,6 +6,7 @@ import ./account_mail
 import ./call_sheet
 import ./cards
 import ./hut
+import ./letters
 import ./offers
 import ./people
 import ./post
@@ -28,6 +29,7 @@ pub fn add(edit router: backend.Router) {
   call_sheet.add_routes(edit router)
   cards.add_routes(edit router)
   hut.add_routes(edit router)
+  letters.add_routes(edit router)
   offers.add_routes(edit router)
   people.add_routes(edit router)
   renewals.add_routes(edit router)

@@ -18,6 +18,7 @@ pub State is saved_state.Stored {
       tickets: _,
       loans: _,
       phone_calls: _,
+      letters: _,
       receipts: _,
     } = after
 

@@ -5,7 +5,9 @@ part own_business
 part rules
 
 import calls
+import codec
 import email { Email }
+import sha256
 import time
 import server/members
 import server/private_rows { Private }
@@ -80,6 +82,29 @@ pub data PhoneCall { outcome: Outcome, tries: Int, at: Moment }
 // `year` is the one that the season starts in.
 pub data Season { year: Int, is_first: Bool, reply_by: time.Date, message: Note }
 
+// A letter is `dropped` if it's no longer wanted when its turn comes.
+pub type Delivery = waiting | sent | failed | dropped
+
+// A letter to a member, and the link in it. `serial` puts letters in the order of writing, and
+// `day` is the one on which it was sent, or until then, written.
+pub data Letter {
+  card_id: Text,
+  year: Int,
+  serial: Text,
+  written_at: Moment,
+  day: time.Date,
+  delivery: Delivery = :waiting,
+}
+
+pub data LetterIndexes { member: store.Index<(Int, Text)> }  // by year and card
+
+pub LetterIndexes is store.Indexes<Text, Letter> {
+  fn add_keys(edit self, _key: Text, letter: Letter) { @member.add((letter.year, letter.card_id)) }
+}
+
+// A link has a random code. The book keeps only its hash, so no query can give a link away.
+pub fn letter_key(code: Str) -> Text { codec.hex(sha256.sha256(code)) }
+
 // What has happened to a member's peg, which they're mailed about.
 pub type News = answered(Choice) | lent
 
@@ -96,6 +121,9 @@ pub type State {
 
   // By year, card and the name of a kind of place.
   pub phone_calls: store.Table<(Int, Text, Text), PhoneCall> = store.Table(),
+
+  // By `letter_key`.
+  pub letters: store.Table<Text, Letter, store.InMemory, LetterIndexes> = store.Table(),
 
   // Those that have yet to go, by card and serial number.
   pub receipts: store.Table<(Text, Text), Receipt> = store.Table(),

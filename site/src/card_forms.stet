@@ -55,7 +55,7 @@ fn start_next_card() {
 view NewCardFields() {
   <Field label="Full name" id="new-name" name="name" required autocomplete="off"/>
   <Field label="Phone number" name="phone" type="tel" autocomplete="off"/>
-  <Field label="Email, if they'll sign in" name="email" type="email" autocomplete="off"/>
+  <Field label="Email, for letters and signing in" name="email" type="email" autocomplete="off"/>
   <label>"Secretary's note" <textarea name="note"></textarea></label>
 }
 

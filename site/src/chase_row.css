@@ -1,2 +1,2 @@
 .chase { flex-wrap: wrap; row-gap: .4rem }
-.answers { flex-basis: 100% }
+.letter, .answers { flex-basis: 100% }

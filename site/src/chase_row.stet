@@ -1,7 +1,9 @@
 // One member who hasn't answered, with a button for each thing that they may say on the phone.
 import calls { Seen }
+import locale
 import widgets/toasts
 import ../../src/call_sheet { SilentMember }
+import ../../src/letters { LetterStatus }
 import ../../src/peg { Choice }
 import ../../src/renewals { Answer }
 import ./place_panel { confirm_leaving }
@@ -11,6 +13,9 @@ pub view ChaseRow(member: SilentMember) {
   <li class="chase" tabindex="-1">
     <div><a href="/book/{member.id}">{member.name}</a><small>"Peg {member.peg}"</small></div>
     <PhoneLink phone={member.phone}/>
+    <span class="status letter" class.success={member.letter is :sent(_)} class.warning={member.letter is :no_address} class.danger={member.letter is :failed}>
+      {letter_words(member.letter)}
+    </span>
     <span class="row answers">
       <button
         class="small"
@@ -31,6 +36,16 @@ pub view ChaseRow(member: SilentMember) {
       </button>
     </span>
   </li>
+}
+
+fn letter_words(status: LetterStatus) -> Text {
+  match status {
+    :no_address => "No address"
+    :no_letter => "No working letter"
+    :waiting => "Letter waiting to go"
+    :sent(day) => "Letter sent {locale.date(day)}"
+    :failed => "Letter failed"
+  }
 }
 
 fn record(take member: SilentMember, choice: Choice) {

@@ -6,18 +6,24 @@ import time
 import widgets/dialog
 import widgets/toasts
 import ../../share/winters { winter_name }
+import ../../src/account
 import ../../src/seasons { CurrentSeason, Notice, RunningLoans }
 import ./layout { Field, Shell }
+import ./letters_panel { LettersPanel }
 
 view SeasonScreen() at "/season" in Shell {
   live calendar = await Server.seasons.current()
+  live is_staff = await Server.account.is_staff()
 
   <title>"Season"</title>
   if @calendar.season is some(season) {
     <h1>"Winter {winter_name(season.year)}"</h1>
     <div class="columns">
       <NoticeForm season={season} key={season.year}/>
-      <NextSeasonForm year={season.year + 1} today={@calendar.today} loans={season.loans}/>
+      <div class="stack">
+        if @is_staff { <LettersPanel/> }
+        <NextSeasonForm year={season.year + 1} today={@calendar.today} loans={season.loans}/>
+      </div>
     </div>
   } else {
     <FirstSeasonForm today={@calendar.today}/>
