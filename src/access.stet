@@ -91,7 +91,13 @@ pub fn card_with_email(db: State, address: Email) -> Text? {
 // This is all that mailing may know of a contact.
 pub fn mailing_address(db: State, id: Str) -> Email? { unlocked(db, id).email }
 
-pub fn has_address(db: State, id: Str) -> Bool { mailing_address(db, id) is not none }
+pub fn address_is(db: State, id: Str, address: Email?) -> Bool { mailing_address(db, id) == address }
+pub fn has_address(db: State, id: Str) -> Bool { not address_is(db, id, none) }
+
+// Whether a change has left a card's address alone, which is all that the rules may know of it.
+pub fn keeps_address(before: State, after: State, id: Str) -> Bool {
+  mailing_address(before, id) == mailing_address(after, id)
+}
 
 // Whether a card's phone number has a digit, which is all that the rules may know of it.
 pub fn has_number(db: State, id: Str) -> Bool {

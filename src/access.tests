@@ -150,6 +150,7 @@ fn try_every_write(outsider: TestClient, id: Str, guess: Details) {
   for call in [
     Server.hut.add_peg(2026),
     Server.hut.take_down(2026, 1),
+    Server.letters.cancel_links(id),
     Server.offers.accept(offer),
     Server.offers.decline(offer),
     Server.offers.record_call(offer, :no_answer),

@@ -44,6 +44,7 @@ pub fn write_card(edit db: State, tx: Tx, id: Str, details: Details) {
     account_id = tx.members.by_name("{address}")?.id
   }
 
+  if db.contacts.has(id) and not access.address_is(db, id, details.email) { db.end_links(id) }
   db.cards.put(id, Card {
     name: details.name,
     account_id,

@@ -57,6 +57,7 @@ export mutation take_down(_staff: Staff, edit db: State, year: Int, number: Int)
   }
 
   check_size(db.pegs.count_under(year) - 1)
+  if peg.holder is some(leaver) { db.end_links(leaver) }
   db.pegs.remove((year, number))
 }
 

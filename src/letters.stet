@@ -1,6 +1,6 @@
 // The renewal letters: who gets one, and how each member's is getting on.
 import time
-import server/backend { After, Now, Staff, Tx }
+import server/backend { After, Now, Staff, Tx, User }
 import ./access
 import ./account_mail
 import ./club_time { day_of }
@@ -43,6 +43,11 @@ fn due_a_letter(db: State, now: Moment) -> List<Text> {
     access.has_address(db, id)
       and not db.working_letters(id).any(it => it.day == today and it.delivery is :waiting | :sent)
   })
+}
+
+export mutation cancel_links(staff: Staff, edit db: State, id: Text) {
+  _ = access.card(db, User.of_staff(staff), id)
+  db.end_links(id)
 }
 
 pub type LetterStatus = no_address | no_letter | waiting | sent(time.Date) | failed

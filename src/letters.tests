@@ -190,3 +190,22 @@ test "with no mail set up the letters are refused, and answers are still saved" 
       == [("Maija", :no_letter), ("Riitta", :no_letter), ("Seppo", :no_address)]
   })
 }
+
+test "a waiting letter is dropped when its link dies, and that doesn't count as today's"
+    with test_tabs {
+  play(() => {
+    var club = club_of_four(), inbox = Inbox()
+    set_peer("smtp", :down)
+    _ = club.send_letters()
+    club.set_address("Maija", "moved@example.com")
+    tab = club.secretary.open_tab("/book/{club.id("Olli")}")
+    tab.click("Cancel their links")
+    expect tab.is_visible("Their links have been cancelled.")
+    tab.close()
+    expect club.to_chase()[..3]
+      == [("Maija", :no_letter), ("Olli", :no_letter), ("Riitta", :waiting)]
+    set_peer("smtp", :ok)
+    expect inbox.collect(after: 15m).map(it => it.to) == ["riitta"]
+    expect club.send_letters() == 2 and inbox.collect().map(it => it.to) == ["moved", "olli"]
+  })
+}

@@ -249,8 +249,12 @@ pub fn State.first_to_ring_before(self, card_id: Str) -> Text? {
 
 // ## Letters
 
+pub fn State.link_round(self, card_id: Str) -> Int { @link_rounds.get(card_id) else 0 }
+
 // Whether this letter's link works.
-pub fn State.is_working(self, letter: Letter) -> Bool { letter.year == @year() }
+pub fn State.is_working(self, letter: Letter) -> Bool {
+  letter.year == @year() and letter.round == @link_round(letter.card_id)
+}
 
 pub fn State.working_letters(self, card_id: Str) -> List<Letter> {
   @letters.all_with_key(it => it.member, (@year(), card_id)).values().filter(it => @is_working(it))

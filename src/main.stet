@@ -30,7 +30,11 @@ claim never uses private_rows.read_as except [
 
 // What's given out for the rules, or for mailing, goes to nothing else.
 claim never uses access.has_number except [state.State.rules]
-claim never uses access.mailing_address except [post.send_queued, access.has_address]
+claim never uses access.mailing_address except [
+  post.send_queued,
+  access.address_is,
+  access.keeps_address,
+]
 
 fn main() {
   system.private_file_modes()  // so that this machine's other users can't read what it saves

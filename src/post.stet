@@ -20,6 +20,7 @@ pub fn add_letter(edit db: State, edit tx: Tx, card_id: Str) {
   db.letters.insert(letter_key(code), Letter {
     card_id,
     year: db.year(),
+    round: db.link_round(card_id),
     serial: tx.new_id(),
     written_at: tx.now,
     day: day_of(tx.now),

@@ -1,5 +1,6 @@
 // What the server saves. rules.stet says how it may change, and access.stet who may see it.
 part fairness
+part link_rules
 part lookups
 part own_business
 part rules
@@ -90,6 +91,7 @@ pub type Delivery = waiting | sent | failed | dropped
 pub data Letter {
   card_id: Text,
   year: Int,
+  round: Int,
   serial: Text,
   written_at: Moment,
   day: time.Date,
@@ -125,11 +127,19 @@ pub type State {
   // By `letter_key`.
   pub letters: store.Table<Text, Letter, store.InMemory, LetterIndexes> = store.Table(),
 
+  // By card. A link only works during the round that it was written in, and the first is 0.
+  pub link_rounds: store.Table<Text, Int> = store.Table(),
+
   // Those that have yet to go, by card and serial number.
   pub receipts: store.Table<(Text, Text), Receipt> = store.Table(),
 }
 
 pub State is store.Tables
+
+// Kills every link that this card has been sent.
+pub fn State.end_links(edit self, card_id: Str) {
+  @link_rounds.put(card_id, @link_round(card_id) + 1)
+}
 
 pub const database = saved_state.Database<State>.new()
 

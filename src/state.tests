@@ -36,6 +36,7 @@ fn force_loan(edit book: State, number: Int, borrower: Str) {
 }
 
 fn force_gift(edit book: State, number: Int, holder: Str) {
+  if book.pegs.get((2026, number))?.holder is some(leaver) { book.end_links(leaver) }
   book.pegs.put((2026, number), Peg { holder })
   book.tickets.remove(holder)
 }
@@ -121,7 +122,12 @@ test "only the secretary can add a peg or take one down" {
 }
 
 test "a member only loses their peg by choosing to leave" {
-  expect broken_by("secretary", book => book.pegs.remove((2026, 2))) == ""
+  taken_down = broken_by("secretary", book => {
+    book.pegs.remove((2026, 2))
+    book.end_links("eero")
+  })
+
+  expect taken_down == ""
   expect broken_by("secretary", book => book.pegs.remove((2026, 1))).contains("only loses")
   expect broken_by("secretary", book => book.pegs.put((2026, 1), Peg {})).contains("only loses")
 }
@@ -461,4 +467,68 @@ test "nobody can have two pegs in a season" {
   as_borrower = Peg { holder: "sanna", choice: :rest, borrower: taken, was_lent: true }
   expect book.pegs.has_conflict((2026, 4), each(as_member, as_borrower))
   expect not book.pegs.has_conflict((2027, 4), as_member)
+}
+
+fn letter_to(card_id: Str) -> Letter {
+  Letter { card_id, year: 2026, round: 0, serial: "1", written_at: now, day: day_of(now) }
+}
+
+// Aino hasn't answered, and the code in her link is "a".
+fn book_with_a_letter() -> State {
+  var book = sample_book()
+  book.pegs.put((2026, 1), Peg { holder: "aino" })
+  book.letters.put(letter_key("a"), letter_to("aino"))
+  book
+}
+
+test "only the secretary writes a letter, and only to a member who hasn't answered" {
+  (book, good) = (book_with_a_letter(), letter_to("aino"))
+  expect broken_in(book, "secretary", after => after.letters.put("b", good)) == ""
+  (user_id, bad) = each(
+    ("aino", good),
+    ("secretary", letter_to("eero")),
+    ("secretary", letter_to("pia")),
+    ("secretary", Letter { ..good, year: 2027 }),
+    ("secretary", Letter { ..good, round: 1 }),
+  )
+  expect broken_in(book, user_id, after => after.letters.put("b", bad)).contains("writes a letter")
+}
+
+test "a link never changes hands or comes back" {
+  var book = book_with_a_letter()
+  book.end_links("aino")
+  (key, letter) = (letter_key("a"), letter_to("aino"))
+  change = each("delivery", "card", "year", "round", "removal", "round back")
+  broken = broken_in(book, "secretary", after => match change {
+    "delivery" => after.letters.put(key, Letter { ..letter, delivery: :sent })
+    "card" => after.letters.put(key, letter_to("eero"))
+    "year" => after.letters.put(key, Letter { ..letter, year: 2027 })
+    "round" => after.letters.put(key, Letter { ..letter, round: 1 })
+    "removal" => after.letters.remove(key)
+    else => after.link_rounds.remove("aino")
+  })
+
+  expect broken
+    == if change == "delivery" { "" } else { "a link never changes hands or comes back" }
+}
+
+test "links die with the peg or the address" {
+  (change, are_ended) = (each("address", "take down", "gift"), each(false, true))
+  moved = Contact { phone: "040 1", email: Email.read("eero@example.com"), note: "" }
+  broken = broken_by("secretary", book => {
+    match change {
+      "address" => book.contacts.put("eero", Private("eero", moved))
+      "take down" => book.pegs.remove((2026, 2))
+      else => force_gift(edit book, 2, "pia")
+    }
+
+    book.link_rounds.put("eero", if are_ended { 1 } else { 0 })
+  })
+
+  expect broken == if are_ended { "" } else { "links die with the peg or the address" }
+}
+
+test "only the secretary can cancel the links of someone who keeps their peg" {
+  expect broken_by("secretary", book => book.end_links("aino")) == ""
+  expect broken_by(each("aino", "eero", ""), book => book.end_links("aino")).contains("can cancel")
 }

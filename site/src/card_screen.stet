@@ -3,6 +3,7 @@ import avatar { Avatar }
 import editing { Draft }
 import widgets/toasts
 import ../../src/cards { CardPage }
+import ../../src/letters
 import ../../src/people
 import ../../src/waiting
 import ./layout { Field, Shell }
@@ -39,6 +40,7 @@ view CardScreen(id: Text) at "/book/{id}" in Shell {
     </div>
     <div class="stack">
       <DetailsForm card={@card}/>
+      if @card.place is not none { <Links id={id}/> }
       <AccountStatus card={@card}/>
     </div>
   </div>
@@ -71,13 +73,30 @@ view DetailsForm(card: CardPage) {
   </form>
 }
 
+view Links(id: Str) {
+  <section class="card stack">
+    <h2>"Links in their letters"</h2>
+    <p class="muted">
+      "Anyone who has one can answer for them. Changing the address above cancels them too."
+    </p>
+    <button
+      on.click={
+        await Server.letters.cancel_links(id)
+        toasts.show("Their links have been cancelled.", kind: :success)
+      }
+    >
+      "Cancel their links"
+    </button>
+  </section>
+}
+
 view AccountStatus(card: CardPage) {
   <section class="card stack">
     <h2>"Signing in"</h2>
     if card.has_account {
       <p class="status success">"This card has an account."</p>
     } else if card.details.email is some(address) {
-      <p class="muted">"They have no account yet, so you answer for them."</p>
+      <p class="muted">"They have no account yet."</p>
       <button on.click={await Server.people.invite(card.details.name, "{address}", :swimmer)}>
         "Email an invitation"
       </button>

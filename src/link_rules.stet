@@ -1,0 +1,83 @@
+// The rules for letters and their links. rules.stet applies them.
+part of state
+
+fn keep_the_links(before: State, after: State, edit tx: Tx) {
+  is_secretary = tx.role >= Role.secretary.rank()
+
+  kept_written = tx.keeps_rule(
+    "only the secretary writes a letter, and only to a member who hasn't answered",
+    letters_go_to_silent_members(before, after, is_secretary),
+  )
+  proved require kept_written
+
+  kept_dead =
+    tx.keeps_rule("a link never changes hands or comes back", links_are_fixed(before, after))
+  proved require kept_dead
+
+  kept_ended =
+    tx.keeps_rule("links die with the peg or the address", links_end_in_time(before, after))
+  proved require kept_ended
+
+  kept_alive = tx.keeps_rule(
+    "only the secretary can cancel the links of someone who keeps their peg",
+    is_secretary or only_leavers_lose_links(before, after),
+  )
+  proved require kept_alive
+}
+
+fn letters_go_to_silent_members(before: State, after: State, is_secretary: Bool) -> Bool {
+  after.letters.all_changes(before.letters, (_, was, new_letter) => {
+    (none, some(letter)) = (was, new_letter) else return true
+    is_secretary
+      and after.is_working(letter)
+      and after.current_pegs()
+        .any(((_, peg)) => peg.holder == letter.card_id and peg.choice is :undecided)
+  })
+}
+
+fn links_are_fixed(before: State, after: State) -> Bool {
+  rounds_go_up = after.link_rounds.all_changes(before.link_rounds, (id, _, _) => {
+    after.link_round(id) >= before.link_round(id)
+  })
+
+  rounds_go_up and after.letters.all_changes(before.letters, (_, old_letter, new_letter) => {
+    was = old_letter else return true
+    letter = new_letter else return false
+    letter.card_id == was.card_id and letter.year == was.year and letter.round == was.round
+  })
+}
+
+// A new season needs no rule here, since a letter has its year.
+fn links_end_in_time(before: State, after: State) -> Bool {
+  with_peg = after.pegs.all_changes(before.pegs, (_, was, peg) => {
+    id = was?.holder else return true
+    peg?.holder == id or after.link_round(id) > before.link_round(id)
+  })
+
+  with_peg and after.contacts.all_changes(before.contacts, (id, was, contact) => {
+    was is none
+      or after.link_round(id) > before.link_round(id)
+      or (contact is not none and access.keeps_address(before, after, id))
+  })
+}
+
+fn only_leavers_lose_links(before: State, after: State) -> Bool {
+  after.link_rounds.all_changes(before.link_rounds, (id, _, _) => {
+    before.current_pegs()
+      .any(((key, was)) => was.holder == id and after.pegs.get(key)?.holder != id)
+  })
+}
+
+// A letter is written in the current season and round, so this is the only way for it to stop.
+spec fn State.has_died(self, key: Text) -> Bool {
+  @season is some(season)
+    and @letters.row(key) is some(letter)
+    and (letter.year < season.year or letter.round < (@link_rounds.row(letter.card_id) else 0))
+}
+
+pub proof fn dead_links_stay_dead(before: State, after: State, now: Moment, key: Text) {
+  require links_are_fixed(before, after) and seasons_go_in_order(before, after, now)
+  require before.has_died(key)
+  claim after.has_died(key)
+  claim after.letters.row(key) is some(letter) and not after.is_working(letter)
+}
