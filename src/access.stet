@@ -5,7 +5,7 @@ import email { Email }
 import server/backend { User }
 import server/private_rows { Private }
 import ./roles { Role }
-import ./state { Card, Contact, Phone, State }
+import ./state { Card, Contact, Phone, State, letter_key }
 import ./turns { Kind }
 
 pub fn is_secretary(user: User) -> Bool { user.role >= Role.secretary.rank() }
@@ -25,6 +25,12 @@ pub fn card(db: State, user: User, id: Str) -> Card {
   }
 
   fail calls.not_found("There's no such card.")
+}
+
+// A link stands for one member, whoever is signed in. A dead one gives none, as a made-up one does.
+pub fn card_of_link(db: State, code: Str) -> Text? {
+  letter = try db.letters.get(letter_key(code))
+  if db.is_working(letter) { letter.card_id } else { none }
 }
 
 // Those who share the hut can see each other's names on its pegs.
@@ -91,7 +97,10 @@ pub fn card_with_email(db: State, address: Email) -> Text? {
 // This is all that mailing may know of a contact.
 pub fn mailing_address(db: State, id: Str) -> Email? { unlocked(db, id).email }
 
-pub fn address_is(db: State, id: Str, address: Email?) -> Bool { mailing_address(db, id) == address }
+pub fn address_is(db: State, id: Str, address: Email?) -> Bool {
+  mailing_address(db, id) == address
+}
+
 pub fn has_address(db: State, id: Str) -> Bool { not address_is(db, id, none) }
 
 // Whether a change has left a card's address alone, which is all that the rules may know of it.

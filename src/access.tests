@@ -7,7 +7,9 @@ import ./account { joined, signed_in }
 import ./cards
 import ./club { Club, club_of_three, club_with_a_resting_member, day, details_for, notice_for }
 import ./contacts { Details }
+import ./inbox { Inbox }
 import ./letters
+import ./links
 import ./main { play }
 import ./offers { Offer }
 import ./people { invited }
@@ -26,6 +28,7 @@ test "each route keeps users apart" with scenarios {
   access_test.run(play_in_club, set_up_users, [
     :shared("/_calls/account/join"),
     :shared("/_calls/reset/*"),
+    :shared_input("/_calls/links/*", "code"),
     :shared_reply("/_calls/seasons/current"),
     :shared_reply("/_calls/hut/in_season"),
   ])
@@ -151,6 +154,7 @@ fn try_every_write(outsider: TestClient, id: Str, guess: Details) {
     Server.hut.add_peg(2026),
     Server.hut.take_down(2026, 1),
     Server.letters.cancel_links(id),
+    Server.links.choose(id, Seen.of(Answer { year: 2026, choice: :rest }), :renew),
     Server.offers.accept(offer),
     Server.offers.decline(offer),
     Server.offers.record_call(offer, :no_answer),
@@ -173,7 +177,7 @@ const only_for_the_secretary = """
   /_calls/* except /_calls/account/* /_calls/reset/* /_calls/session /_calls/sign_out /_calls/live
   /_calls/seasons/current /_calls/cards/mine /_calls/cards/set_phone /_calls/renewals/choose
   /_calls/waiting/apply /_calls/waiting/withdraw /_calls/offers/accept /_calls/offers/decline
-  /_calls/offers/hand_back /_calls/hut/in_season
+  /_calls/offers/hand_back /_calls/hut/in_season /_calls/links/*
   """
 
 const only_for_admins = """
@@ -202,6 +206,7 @@ fn set_up_users(name: Str) -> Customer {
     )
   }
 
+  set_up_link("mailed-{name}", admin, user)
   Customer {
     people: [user, set_up_applicant("waiting-{name}", admin)],
     staff: [copy admin, copy clerk],  // They may see every user's data.
@@ -209,6 +214,16 @@ fn set_up_users(name: Str) -> Customer {
     refused: [(signed_out, "/_calls/account/my_name"), (clerk, only_for_admins)],
     leavers: [(leaver, admin.new_call(Server.people.set_disabled(leaver_id, true)))],
   }
+}
+
+// Has `holder` use the link of a member who has no account.
+fn set_up_link(name: Str, admin: TestClient, holder: TestClient) {
+  _ = admin.send(Server.renewals.add_member(details_for(name)))
+  var inbox = Inbox()
+  _ = admin.send(Server.letters.send(2026))
+  code = inbox.collect().first_where(it => it.to == name)?.code() else never
+  _ = holder.send(Server.links.page(code))
+  holder.send(Server.links.choose(code, Seen.of(Answer { year: 2026, choice: :undecided }), :renew))
 }
 
 // Has someone make each call that's for those who are waiting.

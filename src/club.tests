@@ -117,7 +117,9 @@ pub fn club_of_four() -> Club {
 }
 
 // Returns how many were written.
-pub fn Club.send_letters(self, year: Int = 2026) -> Int { @secretary.send(Server.letters.send(year)) }
+pub fn Club.send_letters(self, year: Int = 2026) -> Int {
+  @secretary.send(Server.letters.send(year))
+}
 
 // What "Members to chase" shows.
 pub fn Club.to_chase(self) -> List<(Text, LetterStatus)> {

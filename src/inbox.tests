@@ -28,6 +28,9 @@ pub fn Inbox.collect(edit self, after: Duration = 5s) -> List<Arrived> {
   arrived.sorted_by(it => it.to[..])
 }
 
+// The same, with just the code in each letter's link, by whom it went to.
+pub fn Inbox.codes(edit self) -> Map<Text, Text> { Map.of(@collect(), it => (it.to, it.code())) }
+
 // The same, with a line such as "maija: Peg 1 is lent for 2026–27" for each.
 pub fn Inbox.subjects(edit self, after: Duration = 5s) -> List<Text> {
   @collect(after).map(it => "{it.to}: {it.subject}")

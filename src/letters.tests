@@ -2,7 +2,6 @@ import calls { Edit }
 import tasks
 import test_tabs { css }
 import server/scenarios { checkpoint, kill, listen_at, move_clock, set_peer, start, wait, write }
-import ./account { joined, signed_in }
 import ./club { Club, club_of_four, day, notice_for }
 import ./contacts
 import ./inbox { Inbox }

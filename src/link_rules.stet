@@ -23,6 +23,65 @@ fn keep_the_links(before: State, after: State, edit tx: Tx) {
     is_secretary or only_leavers_lose_links(before, after),
   )
   proved require kept_alive
+
+  kept_narrow = tx.keeps_rule(
+    "a link only changes its member's answer, and only while it works",
+    links_only_answer(before, after),
+  )
+  proved require kept_narrow
+}
+
+// Returns the letter by whose link this change is made, if there is one.
+fn link_used(before: State, after: State) -> Letter? {
+  if after.last_link_use == before.last_link_use { return none }
+  before.letters.get(after.last_link_use.key)
+}
+
+// This holds whoever is signed in, even the secretary.
+fn links_only_answer(before: State, after: State) -> Bool {
+  if after.last_link_use == before.last_link_use { return true }
+  letter = link_used(before, after) else return false
+
+  // A new table won't compile until it's listed here too.
+  State {
+    names,
+    season,
+    cards,
+    contacts,
+    pegs,
+    tickets,
+    loans,
+    phone_calls,
+    letters,
+    link_rounds,
+    last_link_use: _,
+    receipts,
+  } = after
+
+  is_their_answer = pegs.all_changes(before.pegs, (key, old_peg, new_peg) => {
+    (some(was), some(peg)) = (old_peg, new_peg) else return false
+    key.0 == letter.year
+      and was.holder == letter.card_id
+      and peg.holder == was.holder
+      and peg.borrower == was.borrower
+      and peg.was_lent == was.was_lent
+  })
+
+  before.is_working(letter)
+    and is_their_answer
+    and receipts.all_changes(
+      before.receipts,
+      (key, was, _) => was is none and key.0 == letter.card_id,
+    )
+    and season == before.season
+    and names.all_changes(before.names, (_, _, _) => false)
+    and cards.all_changes(before.cards, (_, _, _) => false)
+    and contacts.all_changes(before.contacts, (_, _, _) => false)
+    and tickets.all_changes(before.tickets, (_, _, _) => false)
+    and loans.all_changes(before.loans, (_, _, _) => false)
+    and phone_calls.all_changes(before.phone_calls, (_, _, _) => false)
+    and letters.all_changes(before.letters, (_, _, _) => false)
+    and link_rounds.all_changes(before.link_rounds, (_, _, _) => false)
 }
 
 fn letters_go_to_silent_members(before: State, after: State, is_secretary: Bool) -> Bool {

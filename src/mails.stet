@@ -5,20 +5,20 @@ import ../share/winters { winter_name }
 import ./access
 import ./club_time { day_of }
 import ./peg { Choice }
-import ./state { Receipt, State, letter_key }
+import ./state { Receipt, State }
 
 pub data Mail { to: Email, subject: Text, text: Text }
 
 // Returns the letter whose link has this code, or none if that has died or its member has answered.
 // A browser doesn't send what follows the # to any server, so the code stays out of access logs.
 pub fn letter(db: State, site_url: Href, code: Str) -> Mail? {
-  saved = try db.letters.get(letter_key(code))
-  (key, peg) = try db.held_peg(saved.card_id)
-  if not db.is_working(saved) or peg.choice is not :undecided { return none }
+  card_id = try access.card_of_link(db, code)
+  (key, peg) = try db.held_peg(card_id)
+  if peg.choice is not :undecided { return none }
   season = try db.season
   (winter, link): (Text, Href) = (winter_name(season.year), "{site_url}/letter#{code}")
   paragraphs: List<Text> = [
-    "Hei, {db.name_on(saved.card_id)}.",
+    "Hei, {db.name_on(card_id)}.",
     "Will you swim in the winter of {winter}? Yours is peg {key.1}. Please renew, rest for a winter or leave by {date_words(season.reply_by)}, at this link:",
     "{link}",
     "It needs no account. Anyone who has it can answer for you, so don't pass it on.",
@@ -26,7 +26,7 @@ pub fn letter(db: State, site_url: Href, code: Str) -> Mail? {
   ]
 
   Mail {
-    to: try access.mailing_address(db, saved.card_id),
+    to: try access.mailing_address(db, card_id),
     subject: "Will you swim in {winter}?",
     text: paragraphs.filter(it => not it.is_empty()).join("\n\n") + "\n",
   }

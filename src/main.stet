@@ -30,6 +30,7 @@ claim never uses private_rows.read_as except [
 
 // What's given out for the rules, or for mailing, goes to nothing else.
 claim never uses access.has_number except [state.State.rules]
+
 claim never uses access.mailing_address except [
   post.send_queued,
   access.address_is,

@@ -80,7 +80,8 @@ fn is_own_choice(before: State, after: State, tx: Tx) -> Bool {
   after.pegs.all_changes(before.pegs, (_, old_peg, new_peg) => {
     (some(was), some(peg)) = (old_peg, new_peg) else return false
     (peg.holder == was.holder and peg.choice == was.choice)
-      or (peg.holder is some(id) and after.is_callers(id, tx))
+      or (peg.holder is some(id)
+        and (after.is_callers(id, tx) or link_used(before, after)?.card_id == id))
   })
 }
 

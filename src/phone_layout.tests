@@ -1,7 +1,8 @@
 import test_tabs { css }
 import server/scenarios
 import ./account { joined }
-import ./club { club_of_three }
+import ./club { club_of_four, club_of_three }
+import ./inbox { Inbox }
 import ./main { play }
 
 with scenarios, test_tabs
@@ -23,6 +24,28 @@ test "nothing spills out of its card on a small phone, on any screen of a busy b
       tab = person.open_tab(address)
       tab.resize(320, 800)
       expect not tab.overflows_horizontally(css("html, .card"))
+      tab.close()
+    }
+  })
+}
+
+test "a link's page, the members to chase and the letters' dialog fit a small phone" {
+  set_time_limit(2m)
+  play(() => {
+    var club = club_of_four(), inbox = Inbox()
+    _ = club.send_letters()
+    code = inbox.collect()[0].code()
+    for address in [
+      "/letter#{code}",
+      "/letter#made-up",
+      "/calls",
+      "/book/{club.id("Maija")}",
+      "/season",
+    ] {
+      tab = club.secretary.open_tab(address)
+      tab.resize(320, 800)
+      if address == "/season" { tab.click("Send the letters") }
+      expect not tab.overflows_horizontally(css("html, .card, .banner hgroup, dialog[open]"))
       tab.close()
     }
   })

@@ -43,7 +43,9 @@ pub fn add_receipt(edit db: State, edit tx: Tx, card_id: Str, peg: PegKey, news:
 pub fn send_queued(edit router: backend.Router) {
   // `try_to_send` keeps the deadline, since a queue that gives up saves nothing in the book.
   options = jobs.Options { give_up: :not_ever }
-  router.background(() => Letters {}.run(database, :one_peer, send_letter, save_delivery, options: options))
+  router.background(
+    () => Letters {}.run(database, :one_peer, send_letter, save_delivery, options: options)
+  )
   router.background(
     () => Receipts {}.run(database, :one_peer, send_receipt, remove_receipt, options: options)
   )

@@ -156,7 +156,9 @@ fn rename(edit db: State, id: Str, card: Card, name: UserName) {
 }
 
 proof fn same_offers(db: State, other: State) {
-  require identical(db, State { ..other, cards: db.cards })
+  require identical(db.season, other.season) and identical(db.pegs, other.pegs)
+  require identical(db.tickets, other.tickets) and identical(db.loans, other.loans)
+  require identical(db.phone_calls, other.phone_calls)
   require every id: Text { db.borrowed_before(id) == other.borrowed_before(id) }
   claim identical(db.offers(), other.offers())
 }

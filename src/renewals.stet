@@ -78,10 +78,15 @@ export mutation choose(
   seen: Seen<Answer>,
   choice: Choice,
 ) {
+  _ = access.card(db, user, id)
+  save_answer(edit db, edit tx, id, seen, choice)
+}
+
+// Every answer goes through here, once the caller has been let in.
+pub fn save_answer(edit db: State, edit tx: Tx, id: Str, seen: Seen<Answer>, choice: Choice) {
   // The proof of that rule in rules.stet needs this stated here.
   claim if succeeds { state.held_offers_stay(old db, db) }
 
-  _ = access.card(db, user, id)
   (key, saved) = db.held_peg(id) else fail calls.invalid("This card doesn't have a peg any more.")
   var peg = saved
   if not peg.choose(choice, moment_after_all_answers(db, tx.now)) {

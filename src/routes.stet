@@ -7,6 +7,7 @@ import ./call_sheet
 import ./cards
 import ./hut
 import ./letters
+import ./links
 import ./offers
 import ./people
 import ./post
@@ -30,6 +31,7 @@ pub fn add(edit router: backend.Router) {
   cards.add_routes(edit router)
   hut.add_routes(edit router)
   letters.add_routes(edit router)
+  links.add_routes(edit router)
   offers.add_routes(edit router)
   people.add_routes(edit router)
   renewals.add_routes(edit router)

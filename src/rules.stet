@@ -20,6 +20,7 @@ pub State is saved_state.Stored {
       phone_calls: _,
       letters: _,
       link_rounds: _,
+      last_link_use: _,
       receipts: _,
     } = after
 

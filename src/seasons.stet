@@ -29,7 +29,7 @@ export query current(_user: User, now: Now, db: State) -> Calendar {
   Calendar { today: day_of(now), season }
 }
 
-fn notice_of(season: Season) -> Notice {
+pub fn notice_of(season: Season) -> Notice {
   Notice { reply_by: season.reply_by, message: season.message }
 }
 

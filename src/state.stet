@@ -107,6 +107,9 @@ pub LetterIndexes is store.Indexes<Text, Letter> {
 // A link has a random code. The book keeps only its hash, so no query can give a link away.
 pub fn letter_key(code: Str) -> Text { codec.hex(sha256.sha256(code)) }
 
+// `count` goes up with each use, so the rules can tell when a change is made by link.
+data LinkUse { key: Text = "", count: Int = 0 }
+
 // What has happened to a member's peg, which they're mailed about.
 pub type News = answered(Choice) | lent
 
@@ -130,11 +133,19 @@ pub type State {
   // By card. A link only works during the round that it was written in, and the first is 0.
   pub link_rounds: store.Table<Text, Int> = store.Table(),
 
+  // This isn't `pub`, so the only way to make a change by link is to give `use_link` its code.
+  last_link_use: LinkUse = LinkUse {},
+
   // Those that have yet to go, by card and serial number.
   pub receipts: store.Table<(Text, Text), Receipt> = store.Table(),
 }
 
 pub State is store.Tables
+
+// Tells the rules that this change is made by the link that has this code.
+pub fn State.use_link(edit self, code: Str) {
+  @last_link_use = LinkUse { key: letter_key(code), count: @last_link_use.count + 1 }
+}
 
 // Kills every link that this card has been sent.
 pub fn State.end_links(edit self, card_id: Str) {

@@ -532,3 +532,59 @@ test "only the secretary can cancel the links of someone who keeps their peg" {
   expect broken_by("secretary", book => book.end_links("aino")) == ""
   expect broken_by(each("aino", "eero", ""), book => book.end_links("aino")).contains("can cancel")
 }
+
+test "a link only changes its member's answer, even if the secretary is signed in" {
+  book = book_with_a_letter()
+  expect broken_in(book, each("", "eero", "secretary"), after => answer_by_link(edit after, "a"))
+    == ""
+  also = each(
+    "another peg",
+    "name",
+    "card",
+    "contact",
+    "list",
+    "call",
+    "season",
+    "letter",
+    "links",
+    "receipt",
+  )
+  broken = broken_in(book, "secretary", after => {
+    after.use_link("a")
+    match also {
+      "another peg" => after.pegs.put((2026, 2), Peg { holder: "eero", choice: :renew })
+      "name" => after.names.put("aino", "Aina")
+      "card" => after.cards.put("aino", Card { name: "Aina", account_id: "aino" })
+      "contact" =>
+        after.contacts.put("aino", Private("aino", Contact { phone: "2", email: none, note: "" }))
+      "list" => after.tickets.remove("pia")
+      "call" => after.phone_calls.remove((2026, "olli", "winter"))
+      "season" => after.season = after.season.map(it => Season { ..it, message: "Hei" })
+      "letter" => after.letters.put("b", letter_to("aino"))
+      "links" => after.end_links("aino")
+      else =>
+        after.receipts.put(("eero", "1"), Receipt { peg: (2026, 2), news: :lent, written_at: now })
+    }
+  })
+
+  expect broken.contains("a link only changes")
+}
+
+test "a dead or made-up link changes nothing, and nor does one that was used earlier" {
+  var book = book_with_a_letter()
+  expect broken_in(book, "", after => answer_by_link(edit after, "b")).contains("member's choice")
+  book.use_link("a")
+  expect broken_in(book, "", after => after.pegs.put((2026, 1), Peg {
+    holder: "aino",
+    choice: :leave,
+  })).contains("member's choice")
+
+  if each(false, true) { book.end_links("aino") } else { open_season(edit book, 2027) }
+  expect broken_in(book, "", after => answer_by_link(edit after, "a"))
+    .contains("only while it works")
+}
+
+fn answer_by_link(edit book: State, code: Str) {
+  book.pegs.put((book.year(), 1), Peg { holder: "aino", choice: :renew })
+  book.use_link(code)
+}

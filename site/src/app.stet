@@ -10,6 +10,7 @@ import ./card_screen
 import ./home_screen
 import ./hut_screen
 import ./layout { Layout }
+import ./link_screen
 import ./people_screen
 import ./reset_screens
 import ./season_screen

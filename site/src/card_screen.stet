@@ -5,6 +5,7 @@ import widgets/toasts
 import ../../src/cards { CardPage }
 import ../../src/letters
 import ../../src/people
+import ../../src/renewals
 import ../../src/waiting
 import ./layout { Field, Shell }
 import ./place_panel { PlacePanel }
@@ -23,7 +24,10 @@ view CardScreen(id: Text) at "/book/{id}" in Shell {
       if @card.place is some(place) {
         <section class="card stack">
           <h2>"Member, with peg {place.peg}"</h2>
-          <PlacePanel id={id} place={place}/>
+          <PlacePanel
+            place={place}
+            on.choose={await Server.renewals.choose(id, value.seen, value.choice)}
+          />
         </section>
       } else if @card.wait is some(wait) {
         <WaitPanel id={id} wait={wait}/>

@@ -13,7 +13,12 @@ pub view ChaseRow(member: SilentMember) {
   <li class="chase" tabindex="-1">
     <div><a href="/book/{member.id}">{member.name}</a><small>"Peg {member.peg}"</small></div>
     <PhoneLink phone={member.phone}/>
-    <span class="status letter" class.success={member.letter is :sent(_)} class.warning={member.letter is :no_address} class.danger={member.letter is :failed}>
+    <span
+      class="status letter"
+      class.success={member.letter is :sent(_)}
+      class.warning={member.letter is :no_address}
+      class.danger={member.letter is :failed}
+    >
       {letter_words(member.letter)}
     </span>
     <span class="row answers">

@@ -30,7 +30,10 @@ view HomeScreen() at "/" in Shell {
         if @card is some(card) and card.place is some(place) {
           <section class="card stack">
             <Question place={place} reply_by={season.notice.reply_by} today={@calendar.today}/>
-            <PlacePanel id={card.id} place={place}/>
+            <PlacePanel
+              place={place}
+              on.choose={await Server.renewals.choose(card.id, value.seen, value.choice)}
+            />
           </section>
         } else if @card is some(card) and card.wait is some(wait) {
           <WaitPanel id={card.id} wait={wait}/>
@@ -44,14 +47,7 @@ view HomeScreen() at "/" in Shell {
         }
       </div>
       <div class="stack">
-        <section class="card stack">
-          <h2>"From the secretary"</h2>
-          if season.notice.message.is_blank() {
-            <p class="muted">"There's no news just now."</p>
-          } else {
-            <p class="message">{season.notice.message}</p>
-          }
-        </section>
+        <FromTheSecretary message={season.notice.message}/>
         if @card is some(card) { <PhoneForm card={card} key={card.id}/> }
       </div>
     </div>
@@ -85,6 +81,17 @@ view SecretaryLinks() {
   </section>
 }
 
+pub view FromTheSecretary(message: Str) {
+  <section class="card stack">
+    <h2>"From the secretary"</h2>
+    if message.is_blank() {
+      <p class="muted">"There's no news just now."</p>
+    } else {
+      <p class="message">{message}</p>
+    }
+  </section>
+}
+
 view PhoneForm(card: CardPage) {
   var draft = Draft.of(card.details.phone)
 
@@ -103,7 +110,7 @@ view PhoneForm(card: CardPage) {
   </form>
 }
 
-view Question(place: Place, reply_by: time.Date, today: time.Date) {
+pub view Question(place: Place, reply_by: time.Date, today: time.Date) {
   <h2>"Will you swim this winter?"</h2>
   if place.choice is :undecided {
     if today <= reply_by {

@@ -10,7 +10,10 @@ pub view LettersPanel() {
   fn send(year: Int) {
     count = await Server.letters.send(year)
     @plan = none
-    toasts.show("{count.with_noun("letter is on its", "letters are on their")} way.", kind: :success)
+    toasts.show(
+      "{count.with_noun("letter is on its", "letters are on their")} way.",
+      kind: :success,
+    )
   }
 
   <section class="card stack">
@@ -28,8 +31,12 @@ pub view LettersPanel() {
   if @plan is some(plan) {
     <dialog.Dialog aria-label="Renewal letters" on.close={@plan = none}>
       <form on.submit={await send(plan.year)}>
-        <h2>"{plan.letters.with_noun("letter", "letters")} will go for {winter_name(plan.year)}"</h2>
-        <p class="muted">"Anyone who has answered, or has a working letter from today, is skipped."</p>
+        <h2>
+          "{plan.letters.with_noun("letter", "letters")} will go for {winter_name(plan.year)}"
+        </h2>
+        <p class="muted">
+          "Anyone who has answered, or has a working letter from today, is skipped."
+        </p>
         if not plan.no_address.is_empty() {
           <p class="alert warning">"No address, so ring them: {plan.no_address.join(", ")}."</p>
         }

@@ -1,18 +1,21 @@
 // A member's peg, and the three things that they can do with it. The secretary uses it too.
-import calls
+import calls { Seen }
 import icons { Icon }
 import widgets/dialog
 import ../../share/winters { winter_name }
 import ../../src/peg { Choice }
 import ../../src/renewals { Answer, Place }
 
-pub view PlacePanel(id: Str, place: Place) {
+// `seen` is the answer that was showing when they chose.
+pub data Decision { seen: Seen<Answer>, choice: Choice }
+
+pub view PlacePanel(place: Place, on.choose: Decision) {
   live decision = calls.deciding_on(Answer { year: place.year, choice: place.choice })
 
   fn choose(choice: Choice) {
     if choice == place.choice { return }
     if choice is :leave and not await confirm_leaving(place.peg) { return }
-    await Server.renewals.choose(id, @decision.seen, choice)
+    await on.choose(Decision { seen: @decision.seen, choice })
   }
 
   <div class="choices" role="group" aria-label="This winter">

@@ -1,0 +1,1 @@
+.link-page { max-width: 48rem }
