@@ -136,6 +136,7 @@ test "the secretary records the answers of members to chase, and is warned befor
     club = club_of_three()
     tab = club.secretary.open_tab("/calls")
     tab.click("Riitta renews")
+    expect tab.is_visible("Riitta: renewed.")
     tab.click("Olli leaves")
     expect tab.is_visible("Give up peg 2 for good?")
     tab.click("Cancel")

@@ -93,7 +93,7 @@ fn try_to_send(written_at: Moment, compose: fn(State, Href) -> Mail?) -> Deliver
   wanted = compose(database.state(), site_url) else return :dropped
   address = smtp.Address.parse("{wanted.to}") else return :failed
   message = smtp.Mail {
-    sender: smtp.Mailbox { name: "", address: mailer.sender },
+    sender: smtp.Mailbox { name: "A Winter on Loan", address: mailer.sender },
     to: [smtp.Mailbox { name: "", address }],
     subject: wanted.subject,
     text: wanted.text,

@@ -29,6 +29,7 @@ view CardScreen(id: Text) at "/book/{id}" in Shell {
             on.choose={await Server.renewals.choose(id, value.seen, value.choice)}
           />
         </section>
+        <Links id={id}/>
       } else if @card.wait is some(wait) {
         <WaitPanel id={id} wait={wait}/>
       } else {
@@ -44,7 +45,6 @@ view CardScreen(id: Text) at "/book/{id}" in Shell {
     </div>
     <div class="stack">
       <DetailsForm card={@card}/>
-      if @card.place is not none { <Links id={id}/> }
       <AccountStatus card={@card}/>
     </div>
   </div>
@@ -81,16 +81,18 @@ view Links(id: Str) {
   <section class="card stack">
     <h2>"Links in their letters"</h2>
     <p class="muted">
-      "Anyone who has one can answer for them. Changing the address above cancels them too."
+      "Anyone who has one can answer for them. Changing the card's address cancels them too."
     </p>
-    <button
-      on.click={
-        await Server.letters.cancel_links(id)
-        toasts.show("Their links have been cancelled.", kind: :success)
-      }
-    >
-      "Cancel their links"
-    </button>
+    <div class="row">
+      <button
+        on.click={
+          await Server.letters.cancel_links(id)
+          toasts.show("Their links have been cancelled.", kind: :success)
+        }
+      >
+        "Cancel their links"
+      </button>
+    </div>
   </section>
 }
 

@@ -1,5 +1,5 @@
 // One member who hasn't answered, with a button for each thing that they may say on the phone.
-import calls { Seen }
+import calls
 import locale
 import widgets/toasts
 import ../../src/call_sheet { SilentMember }
@@ -10,6 +10,14 @@ import ./place_panel { confirm_leaving }
 import ./words { PhoneLink, choice_words }
 
 pub view ChaseRow(member: SilentMember) {
+  live decision = calls.deciding_on(Answer { year: member.year, choice: :undecided })
+
+  fn record(choice: Choice) {
+    if choice is :leave and not await confirm_leaving(member.peg) { return }
+    await Server.renewals.choose(member.id, @decision.seen, choice)
+    toasts.show("{member.name}: {choice_words(choice).lower_ascii()}.")
+  }
+
   <li class="chase" tabindex="-1">
     <div><a href="/book/{member.id}">{member.name}</a><small>"Peg {member.peg}"</small></div>
     <PhoneLink phone={member.phone}/>
@@ -25,17 +33,17 @@ pub view ChaseRow(member: SilentMember) {
       <button
         class="small"
         aria-label="{member.name} renews"
-        on.click={await record(member, :renew)}
+        on.click={await record(:renew)}
       >
         "Renew"
       </button>
-      <button class="small" aria-label="{member.name} rests" on.click={await record(member, :rest)}>
+      <button class="small" aria-label="{member.name} rests" on.click={await record(:rest)}>
         "Rest"
       </button>
       <button
         class="small"
         aria-label="{member.name} leaves"
-        on.click={await record(member, :leave)}
+        on.click={await record(:leave)}
       >
         "Leave"
       </button>
@@ -51,11 +59,4 @@ fn letter_words(status: LetterStatus) -> Text {
     :sent(day) => "Letter sent {locale.date(day)}"
     :failed => "Letter failed"
   }
-}
-
-fn record(take member: SilentMember, choice: Choice) {
-  if choice is :leave and not await confirm_leaving(member.peg) { return }
-  seen = Seen.of(Answer { year: member.year, choice: :undecided })
-  await Server.renewals.choose(member.id, seen, choice)
-  toasts.show("{member.name}: {choice_words(choice).lower_ascii()}.")
 }

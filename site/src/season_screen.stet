@@ -19,9 +19,11 @@ view SeasonScreen() at "/season" in Shell {
   if @calendar.season is some(season) {
     <h1>"Winter {winter_name(season.year)}"</h1>
     <div class="columns">
-      <NoticeForm season={season} key={season.year}/>
       <div class="stack">
+        <NoticeForm season={season} key={season.year}/>
         if @is_staff { <LettersPanel/> }
+      </div>
+      <div class="stack">
         <NextSeasonForm year={season.year + 1} today={@calendar.today} loans={season.loans}/>
       </div>
     </div>
@@ -78,7 +80,7 @@ view NoticeForm(season: CurrentSeason) {
     }
   >
     <hgroup>
-      <h2>"This winter's notice"</h2><p>"Everyone with an account sees it on their own page."</p>
+      <h2>"This winter's notice"</h2><p>"Everyone with an account sees it on their own page, and it goes in the letters."</p>
     </hgroup>
     <Field label="Reply date" type="date" value={edit @draft.reply_by} required/>
     <label>"Message" <textarea value={edit @draft.message}></textarea></label>
@@ -95,7 +97,7 @@ view NextSeasonForm(year: Int, today: time.Date, loans: RunningLoans?) {
 
   <form class="card" on.submit={await open_next(year, form)}>
     <hgroup>
-      <h2>"Next winter"</h2><p>"Every loan ends, and every member is asked to choose again."</p>
+      <h2>"Next winter"</h2><p>"Every loan ends, and every member is asked to choose again. Nobody is mailed until you send the letters."</p>
     </hgroup>
     if loans is some(running) {
       <p class={if @can_open { "alert" } else { "empty" }}>
