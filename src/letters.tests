@@ -1,7 +1,9 @@
 import calls { Edit }
 import tasks
 import test_tabs { css }
-import server/scenarios { checkpoint, kill, listen_at, move_clock, set_peer, start, wait, write }
+import server/scenarios {
+  checkpoint, kill, listen_at, move_clock, set_peer, start, stored_rows, wait, write,
+}
 import ./club { Club, club_of_four, day, notice_for }
 import ./contacts
 import ./inbox { Inbox }
@@ -206,5 +208,34 @@ test "a waiting letter is dropped when its link dies, and that doesn't count as 
     set_peer("smtp", :ok)
     expect inbox.collect(after: 15m).map(it => it.to) == ["riitta"]
     expect club.send_letters() == 2 and inbox.collect().map(it => it.to) == ["moved", "olli"]
+  })
+}
+
+// A mail may arrive twice.
+test "whatever fails, a letter or an answer that was saved is mailed, and nothing else is" {
+  set_time_limit(2m)
+  play(() => {
+    var club = Club(2, ["Maija", "Olli"]), inbox = Inbox()
+    club.choose("Olli", :rest)
+    expect inbox.collect().size == 1
+    renewing = club.choosing("Olli", :renew)
+    simulate(() => {
+      _ = club.secretary.post_call(Server.letters.send(2026))
+      _ = club.secretary.post_call(renewing)
+      wait(1s)
+    })
+
+    arrived = Set.of(inbox.subjects(after: 15m))
+    var expected = Set<Text>()
+    if not stored_rows("letters").is_empty() {
+      expect club.to_chase() == [("Maija", :sent(day("2027-03-01")))]
+      expected.add("maija: Will you swim in 2026–27?")
+    }
+
+    if club.card("Olli").place?.choice == :renew {
+      expected.add("olli: Your answer for 2026–27: Renew")
+    }
+
+    expect arrived == expected
   })
 }

@@ -22,9 +22,9 @@ with scenarios
 
 // A step that's `astray` is for anyone at all, and is mostly refused. Any other is for someone whom
 // it suits, such as one who has an offer.
-data Step { deed: Deed, pick: u8, is_astray: Bool = false }
+pub data Step { deed: Deed, pick: u8, is_astray: Bool = false }
 
-type Deed =
+pub type Deed =
   | choose(Choice)
   | yes
   | no
@@ -117,9 +117,9 @@ test "a winter goes round the first-timers, and then back to whoever has waited 
   })
 }
 
-data Both { club: Club, book: PlainBook }
+pub data Both { club: Club, book: PlainBook }
 
-fn Both.new() -> Both {
+pub fn Both.new() -> Both {
   (members, waiting) = (["Aino", "Eero", "Ilta", "Jussi"], ["Pia", "Olli", "Sanna", "Timo"])
   var club = Club(members.size, members), book = PlainBook { year: 2026 }
   club.add_waiting(waiting, since: "2025-01-01")
@@ -128,7 +128,7 @@ fn Both.new() -> Both {
   Both { club, book }
 }
 
-fn Both.take_step(edit self, step: Step) {
+pub fn Both.take_step(edit self, step: Step) {
   wait(1s)
   (name, kind) = @target_of(step)
   (id, year, offer) = (@club.id(name), @book.year, @club.offer(name, kind, @book.year))
@@ -204,7 +204,7 @@ fn Both.opens_next_season(edit self) -> Bool {
   is_open
 }
 
-fn Both.today(self) -> time.Date { @club.secretary.send(Server.seasons.current()).today }
+pub fn Both.today(self) -> time.Date { @club.secretary.send(Server.seasons.current()).today }
 
 fn Both.go_to(edit self, later: time.Date) {
   move_clock(later.start_of_day() - @today().start_of_day())
@@ -240,7 +240,7 @@ fn Both.accepts(self, call: ExportCall<()>) -> Bool {
   true
 }
 
-fn Both.compare(self) {
+pub fn Both.compare(self) {
   sheet = @club.secretary.send(Server.call_sheet.current())
 
   // The secretary rings each list from the top, so that has to be the order of dealing.
