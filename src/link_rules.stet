@@ -1,5 +1,7 @@
-// The rules for letters and their links. rules.stet applies them.
+// The rules for letters, their links, and receipts. rules.stet applies them.
 part of state
+
+// ## Letters and links
 
 fn keep_the_links(before: State, after: State, edit tx: Tx) {
   is_secretary = tx.role >= Role.secretary.rank()
@@ -139,4 +141,41 @@ pub proof fn dead_links_stay_dead(before: State, after: State, now: Moment, key:
   require before.has_died(key)
   claim after.has_died(key)
   claim after.letters.row(key) is some(letter) and not after.is_working(letter)
+}
+
+// ## Receipts
+
+fn keep_the_receipts(before: State, after: State, edit tx: Tx) {
+  kept_told =
+    tx.keeps_rule("a changed answer or a first loan gets a receipt", news_is_told(before, after))
+  proved require kept_told
+
+  kept_true = tx.keeps_rule(
+    "a receipt has the news of its member's own peg",
+    receipts_are_true(before, after),
+  )
+  proved require kept_true
+}
+
+// Returns what a change to a peg has to tell a member who keeps it.
+fn news_of(old_peg: Peg?, new_peg: Peg?) -> News? {
+  (some(was), some(peg)) = (old_peg, new_peg) else return none
+  if peg.holder != was.holder { return none }
+  if peg.choice != was.choice { return :answered(peg.choice) }
+  if peg.was_lent and not was.was_lent { :lent } else { none }
+}
+
+fn news_is_told(before: State, after: State) -> Bool {
+  after.pegs.all_changes(before.pegs, (_, was, peg) => {
+    id = peg?.holder else return true
+    news_of(was, peg) is none or after.receipts.count_under(id) > before.receipts.count_under(id)
+  })
+}
+
+fn receipts_are_true(before: State, after: State) -> Bool {
+  after.receipts.all_changes(before.receipts, (key, _, new_receipt) => {
+    receipt = new_receipt else return true
+    peg = after.pegs.get(receipt.peg)
+    peg?.holder == key.0 and news_of(before.pegs.get(receipt.peg), peg) == receipt.news
+  })
 }

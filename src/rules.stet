@@ -31,6 +31,7 @@ pub State is saved_state.Stored {
     keep_the_list(before, after, edit tx)
     keep_cards_with_their_owners(before, after, edit tx)
     keep_the_links(before, after, edit tx)
+    keep_the_receipts(before, after, edit tx)
 
     // Keep a `proved require` in this function. With none, the prover asks that those in the
     // helpers hold of any two States, and not just of what the mutations do.

@@ -33,6 +33,19 @@ fn force_loan(edit book: State, number: Int, borrower: Str) {
   peg = book.pegs.get((2026, number)) else never
   book.pegs.put((2026, number), Peg { ..peg, borrower, was_lent: true })
   book.loans.put((borrower, 2026), Loan { peg: number })
+  if not peg.was_lent and peg.holder is some(member) {
+    force_receipt(edit book, member, number, :lent)
+  }
+}
+
+fn force_answer(edit book: State, number: Int, peg: Peg) {
+  book.pegs.put((book.year(), number), peg)
+  force_receipt(edit book, peg.holder else never, number, :answered(peg.choice))
+}
+
+fn force_receipt(edit book: State, card_id: Str, number: Int, news: News) {
+  receipt = Receipt { peg: (book.year(), number), news, written_at: now }
+  book.receipts.insert((card_id, "{book.receipts.size()}"), receipt)
 }
 
 fn force_gift(edit book: State, number: Int, holder: Str) {
@@ -111,7 +124,7 @@ test "a card that has no account can't go to one without its address" {
 
 test "only the member or the secretary can make a member's choice" {
   leaving = Peg { holder: "aino", choice: :leave }
-  expect broken_by(each("aino", "secretary"), book => book.pegs.put((2026, 1), leaving)) == ""
+  expect broken_by(each("aino", "secretary"), book => force_answer(edit book, 1, leaving)) == ""
   expect broken_by("eero", book => book.pegs.put((2026, 1), leaving)).contains("member's choice")
 }
 
@@ -186,11 +199,11 @@ test "a leaver can't take away a held offer" {
   var book = sample_book()
   staying = Peg { holder: "eero", choice: each(:renew, :rest, :undecided) }
   anyone = each("eero", "secretary")
-  expect broken_in(book, anyone, after => after.pegs.put((2026, 2), staying)) == ""
+  expect broken_in(book, anyone, after => force_answer(edit after, 2, staying)) == ""
   book.phone_calls.put((2026, "pia", "permanent"), call_ending(each(:no_answer, :thinking)))
   expect broken_in(book, anyone, after => after.pegs.put((2026, 2), staying)).contains("held offer")
   book.pegs.insert((2026, 4), Peg {})
-  expect broken_in(book, anyone, after => after.pegs.put((2026, 2), staying)) == ""
+  expect broken_in(book, anyone, after => force_answer(edit after, 2, staying)) == ""
 }
 
 test "nobody takes a permanent place past someone who hasn't been rung" {
@@ -241,7 +254,7 @@ test "only a real loan is recorded" {
 test "a borrower keeps their winter when the member leaves" {
   leaving = Peg { holder: "ilta", choice: :leave, borrower: "timo", was_lent: true }
   ended = Peg { ..leaving, borrower: none }
-  expect broken_by("ilta", book => book.pegs.put((2026, 3), leaving)) == ""
+  expect broken_by("ilta", book => force_answer(edit book, 3, leaving)) == ""
   expect broken_by("secretary", book => book.pegs.put((2026, 3), ended)).contains("their winter")
 
   var left = sample_book()
@@ -562,8 +575,7 @@ test "a link only changes its member's answer, even if the secretary is signed i
       "season" => after.season = after.season.map(it => Season { ..it, message: "Hei" })
       "letter" => after.letters.put("b", letter_to("aino"))
       "links" => after.end_links("aino")
-      else =>
-        after.receipts.put(("eero", "1"), Receipt { peg: (2026, 2), news: :lent, written_at: now })
+      else => force_receipt(edit after, "eero", 2, :lent)
     }
   })
 
@@ -585,6 +597,34 @@ test "a dead or made-up link changes nothing, and nor does one that was used ear
 }
 
 fn answer_by_link(edit book: State, code: Str) {
-  book.pegs.put((book.year(), 1), Peg { holder: "aino", choice: :renew })
+  force_answer(edit book, 1, Peg { holder: "aino", choice: :renew })
   book.use_link(code)
+}
+
+test "a changed answer or a first loan gets a receipt" {
+  broken = broken_by("secretary", book => {
+    if each(false, true) {
+      force_loan(edit book, 1, "olli")
+    } else {
+      force_answer(edit book, 1, Peg { holder: "aino" })
+    }
+
+    book.receipts.remove(("aino", "1"))
+  })
+
+  expect broken.contains("gets a receipt")
+}
+
+test "a receipt has the news of its member's own peg" {
+  (card_id, number, news) = each(
+    ("eero", 1, News.answered(:renew)),
+    ("aino", 1, News.answered(:leave)),
+    ("ilta", 3, News.lent),
+  )
+  broken = broken_by("secretary", book => {
+    force_answer(edit book, 1, Peg { holder: "aino", choice: :renew })
+    force_receipt(edit book, card_id, number, news)
+  })
+
+  expect broken.contains("own peg")
 }
