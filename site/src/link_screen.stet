@@ -11,9 +11,18 @@ import ./place_panel { PlacePanel }
 // The mailed link is /letter#CODE. This isn't in the layout, which would hide it behind a sign-in
 // form if a session in this browser came to an end.
 view LinkScreen() at "/letter" {
+  // The server draws the first screen without the code, and would take the link for a dead one.
+  var code: Text? = none
+
+  task read_code {
+    restart on router.fragment()
+
+    @code = router.fragment()
+  }
+
   <title>"A Winter on Loan"</title>
   <main class="flow link-page">
-    <Opened code={router.fragment()} key={router.fragment()}/>
+    if @code is some(code) { <Opened code={code} key={code}/> } else { <Opening/> }
   </main>
   <dialog.ConfirmDialog/>
 }
@@ -27,7 +36,7 @@ view Opened(code: Text) {
     match @found {
       some(some(page)) => <Renewal code={code} page={page}/>
       some(none) => <DeadLink/>
-      none => <p class="muted" role="status">"Opening your letter…"</p>
+      none => <Opening/>
     }
   }
 }
@@ -51,6 +60,8 @@ view Renewal(code: Str, page: LinkPage) {
   </section>
   <FromTheSecretary message={page.notice.message}/>
 }
+
+view Opening() { <p class="muted" role="status">"Opening your letter…"</p> }
 
 view DeadLink() {
   <Banner><h1>"This link doesn't work"</h1><p>"Please ask the secretary."</p></Banner>
