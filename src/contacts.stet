@@ -28,7 +28,7 @@ pub fn details_of(card: Card, contact: Contact) -> Details {
 // Returns the new card's id.
 pub fn add_card(edit db: State, edit tx: Tx, details: Details) -> Text {
   id = tx.new_id()
-  if db.cards.has(id) { panic("a new id isn't in use") }
+  if db.cards.has(id) or db.contacts.has(id) { panic("a new id isn't in use") }
   write_card(edit db, tx, id, details)
   id
 }

@@ -11,6 +11,8 @@ import ./state { Delivery, Letter, State }
 pub data Plan { year: Int, letters: Int, no_address: List<Text> }
 
 export query plan(_staff: Staff, now: Now, db: State) -> Plan {
+  claim never uses access.contact
+
   no_address = db.silent_members().filter(((id, _)) => not access.has_address(db, id))
   Plan {
     year: db.open_season().year,
@@ -30,14 +32,28 @@ data Mailing { year: Int }
 
 Mailing is backend.Change {
   fn save(self, _: Staff, edit db: State, edit tx: Tx) -> Int {
+    claim never uses access.contact
+
     db.check_is_current(@year)
     members = due_a_letter(db, tx.now)
-    for id in members { post.add_letter(edit db, edit tx, id) }
+    for id in members {
+      // For the proof of the rule about who gets a letter.
+      invariant every key: Text {
+        if db.letters.row(key) is some(letter) and (old db).letters.row(key) is none {
+          db.is_working(letter) and members.has(letter.card_id)
+        }
+      }
+
+      post.add_letter(edit db, edit tx, id)
+    }
+
     members.size
   }
 }
 
 fn due_a_letter(db: State, now: Moment) -> List<Text> {
+  claim every id in result { db.is_silent(id) }
+
   today = day_of(now)
   db.silent_members().map(((id, _)) => id).filter(id => {
     access.has_address(db, id)

@@ -31,6 +31,17 @@ fn keep_the_links(before: State, after: State, edit tx: Tx) {
     links_only_answer(before, after),
   )
   proved require kept_narrow
+
+  // This is the harm that those rules are there to stop.
+  if not tx.skips_proof {
+    proved require every key: Text {
+      if before.has_died(key) {
+        after.has_died(key)
+          and after.letters.row(key) is some(letter)
+          and not after.is_working(letter)
+      }
+    }
+  }
 }
 
 // Returns the letter by whose link this change is made, if there is one.
@@ -89,11 +100,12 @@ fn links_only_answer(before: State, after: State) -> Bool {
 fn letters_go_to_silent_members(before: State, after: State, is_secretary: Bool) -> Bool {
   after.letters.all_changes(before.letters, (_, was, new_letter) => {
     (none, some(letter)) = (was, new_letter) else return true
-    is_secretary
-      and after.is_working(letter)
-      and after.current_pegs()
-        .any(((_, peg)) => peg.holder == letter.card_id and peg.choice is :undecided)
+    is_secretary and after.is_working(letter) and before.is_silent(letter.card_id)
   })
+}
+
+pub fn State.is_silent(self, card_id: Str) -> Bool {
+  @current_pegs().any(((_, peg)) => peg.holder == card_id and peg.choice is :undecided)
 }
 
 fn links_are_fixed(before: State, after: State) -> Bool {
@@ -136,13 +148,6 @@ spec fn State.has_died(self, key: Text) -> Bool {
     and (letter.year < season.year or letter.round < (@link_rounds.row(letter.card_id) else 0))
 }
 
-pub proof fn dead_links_stay_dead(before: State, after: State, now: Moment, key: Text) {
-  require links_are_fixed(before, after) and seasons_go_in_order(before, after, now)
-  require before.has_died(key)
-  claim after.has_died(key)
-  claim after.letters.row(key) is some(letter) and not after.is_working(letter)
-}
-
 // ## Receipts
 
 fn keep_the_receipts(before: State, after: State, edit tx: Tx) {
@@ -167,8 +172,9 @@ fn news_of(old_peg: Peg?, new_peg: Peg?) -> News? {
 
 fn news_is_told(before: State, after: State) -> Bool {
   after.pegs.all_changes(before.pegs, (_, was, peg) => {
+    if was is none or news_of(was, peg) is none { return true }
     id = peg?.holder else return true
-    news_of(was, peg) is none or after.receipts.count_under(id) > before.receipts.count_under(id)
+    after.receipts.count_under(id) > before.receipts.count_under(id)
   })
 }
 

@@ -8,12 +8,18 @@ import ./club_time { day_of }
 import ./peg { Choice }
 import ./renewals { Answer, Place }
 import ./seasons { Notice }
-import ./state { State }
+import ./state { State, letter_key }
 
 pub data LinkPage { name: Text, place: Place, notice: Notice, today: time.Date }
 
 // Returns none for a link that's dead or made up.
 export query page(_user: User?, now: Now, db: State, code: Text) -> LinkPage? by anyone {
+  claim if succeeds and result is some(shown) {
+    db.letters.row(letter_key(code)) is some(letter)
+      and db.is_working(letter)
+      and db.cards.row(letter.card_id)?.name == shown.name
+  }
+
   id = try access.card_of_link(db, code)
   place = try renewals.place_of(db, id)
   LinkPage {

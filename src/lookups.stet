@@ -262,6 +262,8 @@ pub fn State.working_letters(self, card_id: Str) -> List<Letter> {
 
 // The members who haven't answered, and their pegs' numbers.
 pub fn State.silent_members(self) -> List<(Text, Int)> {
+  claim every (id, _) in result { @is_silent(id) }
+
   @current_pegs().filter_map(((key, peg)) => {
     if peg.choice is :undecided { some((try peg.holder, key.1)) } else { none }
   })

@@ -6,6 +6,7 @@ import smtp
 import server/backend { Tx }
 import server/jobs
 import server/mail
+import ./access
 import ./account_mail
 import ./club_time { day_of }
 import ./mails { Mail }
@@ -41,6 +42,8 @@ pub fn add_receipt(edit db: State, edit tx: Tx, card_id: Str, peg: PegKey, news:
 
 // Call this in add_routes.
 pub fn send_queued(edit router: backend.Router) {
+  claim never uses access.contact
+
   // `try_to_send` keeps the deadline, since a queue that gives up saves nothing in the book.
   options = jobs.Options { give_up: :not_ever }
   router.background(

@@ -1,19 +1,21 @@
-// Proves that no query tells a swimmer what they may not see. Each function asks, changes a secret,
-// and asks again. Nothing calls them, and `stet prove` proves them.
+// Proves that no query, link or mail tells a swimmer what they may not see. Each function asks,
+// changes a secret, and asks again. Nothing calls them, and `stet prove` proves them.
 import server/backend { Now, User }
 import server/private_rows { Private }
 import ./access
 import ./account
 import ./cards { CardPage }
 import ./hut { Hut }
+import ./links { LinkPage }
+import ./mails
 import ./peg { Peg }
 import ./seasons { Calendar }
-import ./state { Card, Contact, Note, PegKey, State, UserName }
+import ./state { Card, Contact, Note, PegKey, Receipt, State, UserName }
 
-// The queries that read the book and don't take `Staff`. Add a case for each new one.
+// The queries that read the book and need an account but not `Staff`. Add a case for each new one.
 pub type Question = my_name | calendar | my_card | hut(year: Int?)
 
-type Reply = name(Text) | calendar(Calendar) | card(CardPage?) | hut(Hut)
+type Reply = name(Text) | calendar(Calendar) | card(CardPage?) | hut(Hut) | link(LinkPage?)
 type Outcome<E> = replied(Reply) | refused(E)
 
 fn reply_to(db: State, user: User, now: Now, question: Question) -> Reply {
@@ -132,6 +134,90 @@ pub fn hides_applicants_names(
   prove if question is :hut(_) { identical(before, after) }
   prove if question is :my_card { identical(before, after) }
   proof_only(identical(before, after))
+}
+
+// A link's page shows nothing of any contact, even its own member's, whoever is signed in.
+pub fn link_hides_contacts(
+  edit db: State,
+  user: User?,
+  other_user: User?,
+  now: Now,
+  code: Text,
+  id: Text,
+  contact: Contact,
+) -> ProofOnly<Bool> fails nothing {
+  claim result
+
+  before = outcome(() => Reply.link(links.page(user, now, db, code)))
+  db.contacts.put(id, Private(id, contact))
+  after = outcome(() => Reply.link(links.page(other_user, now, db, code)))
+  proof_only(identical(before, after))
+}
+
+// A link and its letter name nobody but the member whom they were written for, not even a borrower.
+pub fn link_hides_names(
+  edit db: State,
+  user: User?,
+  now: Now,
+  site_url: Href,
+  code: Text,
+  id: Text,
+  name: UserName,
+) -> ProofOnly<Bool> fails nothing {
+  claim result
+
+  card = db.cards.get(id) else return proof_only(true)
+  if db.letters.get(state.letter_key(code))?.card_id == id { return proof_only(true) }
+  before =
+    (outcome(() => Reply.link(links.page(user, now, db, code))), mails.letter(db, site_url, code))
+  rename(edit db, id, card, name)
+  after =
+    (outcome(() => Reply.link(links.page(user, now, db, code))), mails.letter(db, site_url, code))
+  proof_only(identical(before, after))
+}
+
+pub fn receipt_hides_names(
+  edit db: State,
+  member: Text,
+  receipt: Receipt,
+  id: Text,
+  name: UserName,
+) -> ProofOnly<Bool> fails nothing {
+  claim result
+
+  card = db.cards.get(id) else return proof_only(true)
+  if id == member { return proof_only(true) }
+  before = mails.receipt(db, member, receipt)
+  rename(edit db, id, card, name)
+  proof_only(identical(before, mails.receipt(db, member, receipt)))
+}
+
+// Mail goes to the address on its member's card, and takes nothing else from any contact.
+pub fn mail_goes_by_the_card(
+  edit db: State,
+  site_url: Href,
+  code: Text,
+  receipt: Receipt,
+  member: Text,
+  own: Contact,
+  id: Text,
+  contact: Contact,
+) -> ProofOnly<Bool> fails nothing {
+  claim result
+
+  is_theirs = db.letters.get(state.letter_key(code))?.card_id == member
+  if id == member and contact.email != own.email { return proof_only(true) }
+  db.contacts.put(member, Private(member, own))
+  (letter, news) = (mails.letter(db, site_url, code), mails.receipt(db, member, receipt))
+  db.contacts.put(id, Private(id, contact))
+  (letter_after, news_after) =
+    (mails.letter(db, site_url, code), mails.receipt(db, member, receipt))
+  proof_only(
+    news?.to == own.email
+      and news_after == news
+      and (not is_theirs
+        or (letter_after == letter and (letter is none or letter?.to == own.email)))
+  )
 }
 
 // Offers read the tick on each card, but not its name.

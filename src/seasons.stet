@@ -5,7 +5,7 @@ import server/backend { Now, Staff, Tx, User }
 import ../share/winters { winter_name }
 import ./club_time { day_of }
 import ./peg { Peg }
-import ./state { Note, Season, State }
+import ./state { Note, PegKey, Season, State }
 
 // What the secretary tells everyone about a season.
 pub data Notice { reply_by: time.Date, message: Note }
@@ -58,7 +58,15 @@ export mutation open_first(
 
   check_year(year, today)
   check_reply_date(notice, today)
-  for number in 1..=peg_count { db.pegs.insert((year, number), Peg {}) }
+  for number in 1..=peg_count {
+    // For the proof that this changes no answer, and so needs no receipt.
+    invariant every key: PegKey {
+      (old db).pegs.row(key) is none or db.pegs.row(key) == (old db).pegs.row(key)
+    }
+
+    db.pegs.insert((year, number), Peg {})
+  }
+
   db.season = Season { year, is_first: true, reply_by: notice.reply_by, message: notice.message }
 }
 

@@ -30,21 +30,13 @@ pub view ChaseRow(member: SilentMember) {
       {letter_words(member.letter)}
     </span>
     <span class="row answers">
-      <button
-        class="small"
-        aria-label="{member.name} renews"
-        on.click={await record(:renew)}
-      >
+      <button class="small" aria-label="{member.name} renews" on.click={await record(:renew)}>
         "Renew"
       </button>
       <button class="small" aria-label="{member.name} rests" on.click={await record(:rest)}>
         "Rest"
       </button>
-      <button
-        class="small"
-        aria-label="{member.name} leaves"
-        on.click={await record(:leave)}
-      >
+      <button class="small" aria-label="{member.name} leaves" on.click={await record(:leave)}>
         "Leave"
       </button>
     </span>

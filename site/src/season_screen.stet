@@ -80,7 +80,8 @@ view NoticeForm(season: CurrentSeason) {
     }
   >
     <hgroup>
-      <h2>"This winter's notice"</h2><p>"Everyone with an account sees it on their own page, and it goes in the letters."</p>
+      <h2>"This winter's notice"</h2>
+      <p>"Everyone with an account sees it on their own page, and it goes in the letters."</p>
     </hgroup>
     <Field label="Reply date" type="date" value={edit @draft.reply_by} required/>
     <label>"Message" <textarea value={edit @draft.message}></textarea></label>
@@ -97,7 +98,10 @@ view NextSeasonForm(year: Int, today: time.Date, loans: RunningLoans?) {
 
   <form class="card" on.submit={await open_next(year, form)}>
     <hgroup>
-      <h2>"Next winter"</h2><p>"Every loan ends, and every member is asked to choose again. Nobody is mailed until you send the letters."</p>
+      <h2>"Next winter"</h2>
+      <p>
+        "Every loan ends, and every member is asked to choose again. Nobody is mailed until you send the letters."
+      </p>
     </hgroup>
     if loans is some(running) {
       <p class={if @can_open { "alert" } else { "empty" }}>
