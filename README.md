@@ -1,23 +1,25 @@
 # A Winter on Loan
 
-An ice swimming club's renewal book. Each season, members renew, rest for a winter or leave. The app works out how many permanent and one-winter places that frees, and gives the secretary a call sheet of whom to ring. A resting member lends their peg in the hut to someone who is waiting, and neither loses their standing. NOTES.md has the rules.
+An ice swimming club's renewal book. Each season, members renew, rest for a winter or leave. The app works out how many permanent and one-winter places that frees, and gives the secretary a call sheet of whom to ring. A resting member lends their peg in the hut to someone who is waiting, and neither loses their standing. The secretary can mail each member a letter, with a link by which they answer without an account. NOTES.md has the rules.
 
     ADMIN_EMAIL=you@example.com ADMIN_PASSWORD=… stet run --watch    # then open http://127.0.0.1:8081
     stet prove && stet test
 
-Sign in with that address, start the book, and copy in the members and the waiting list. Anyone can create an account, with a code that's mailed to them (`stet run` prints the mail), and gets the card that has their address. The secretary answers for those who never sign in. Admins appoint secretaries under Accounts, and can demote or disable each other. The tests and `--watch` need Node 22.15 or later, and the tests of layout need Chromium.
+Sign in with that address, start the book, and copy in the members and the waiting list. Anyone can create an account, with a code that's mailed to them (`stet run` prints the mail), and gets the card that has their address. Those who never sign in answer by their letter's link, or through the secretary. Admins appoint secretaries under Accounts, and can demote or disable each other. The tests and `--watch` need Node 22.15 or later, and the tests of layout need Chromium.
 
-Start reading at src/turns.stet, which says whose turn it is. src/state.stet has the data, src/rules.stet and src/own_business.stet how it may change, and src/access.stet who may see it. The page is in site/.
+Start reading at src/turns.stet, which says whose turn it is. src/state.stet has the data, src/rules.stet, src/own_business.stet and src/link_rules.stet how it may change, and src/access.stet who may see it. src/post.stet sends the letters and receipts. The page is in site/.
 
 ## Limits
 - A recorded yes, a removal from the waiting list or a day of applying can't be undone.
 - Only the secretary can spot a second card for one person. A second email address gets a card of its own, which counts as a first-timer.
+- Whoever has a member's link can answer for them, as after a forwarded letter. The receipt is how they'd notice.
+- "Sent" means that the mail relay took the letter. The book doesn't hear of one that bounces later.
 
 ## What's proved
 The proofs trust Stet's store, and say nothing of a call that panics.
 
 ### Every change that the server can save
-These are in src/rules.stet and src/own_business.stet. They cover mutations that are added later, but not rows that were saved before a rule was.
+These are in src/rules.stet, src/own_business.stet and src/link_rules.stet. They cover mutations that are added later, but not rows that were saved before a rule was.
 
 Pegs and loans:
 - Only a resting member's peg is lent, and only while it has no borrower.
@@ -32,7 +34,7 @@ The first two rest on checks in src/peg.stet that run on every call.
 Held offers:
 - When a leaver changes their answer, everyone who was due a permanent place and had been rung about it is still due one. The secretary's other changes can still take such an offer away.
 - Nobody on the list takes a permanent place while someone ahead, who is due one, hasn't been rung about it.
-- Nobody joins the list with a hold from before they withdrew.
+- Nobody joins the list with a hold from before they withdrew, so they have to be rung again about a permanent place.
 
 The first holds because `choose` tries the change out on every call, and refuses it. That it refuses no more than it must, and that the leaver's page says the same, is only tested.
 
@@ -47,10 +49,18 @@ Seasons:
 - While anyone is borrowing, no season opens before 1 May of the year that it starts in. Working out the day in Finland is only tested.
 - Pegs, calls and loans are only written in the current season. The record of a borrowed winter is never edited or removed, and no card is removed.
 
+Links and receipts:
+- Only the secretary writes a letter, and only to a member who hasn't answered. Its link is for that member and that season, which never change.
+- A change by link needs a link that works. It alters only that member's answer and adds only their receipt, even if the secretary is signed in. All the rules about pegs and holds apply to it.
+- A member's links die when they lose their peg, when their address is changed or removed, or when a season opens. Otherwise only the secretary can end them. A dead link never works again.
+- Each changed answer, and each peg's first loan of a season, saves a receipt for its member, and no receipt says anything else.
+
+That "Cancel their links" kills them, that the secretary's other edits don't, and that a link is refused in just the cases and words of the member's own page, are only tested.
+
 Who may act:
 - Only the secretary changes the season, adds or takes down a peg, records a call, undoes a no, or ticks or unticks a card.
 - Only the secretary can put someone on the list with a phone number that has no digit, or give such a number to someone who is on it.
-- Only the secretary changes someone else's card, choice, entry on the list or loan, or answers their offer. A swimmer can only answer their own once they've been rung about that kind of place this season.
+- Only the secretary changes someone else's card, choice, entry on the list or loan, or answers their offer. The one exception is a member's choice by their own link. A swimmer can only answer their own once they've been rung about that kind of place this season.
 
 The rules can't tell what the secretary meant. That their change saves only the answer that they gave, and ends only the loan that they meant to, is only tested.
 
@@ -70,13 +80,25 @@ src/privacy.stet proves that these make no difference to what a swimmer's querie
 - Another person's phone number, address or note, and the secretary's note on their own card.
 - The name on anyone else's card, if either of the two isn't on a peg this season.
 
-That covers the four queries that read the book and aren't only for the secretary, which that file lists by hand. It doesn't cover mutations' replies, the names and addresses of accounts, or how long a reply takes.
+That covers the four queries that read the book for a signed-in swimmer, which that file lists by hand. It doesn't cover mutations' replies, the names and addresses of accounts, or how long a reply takes.
+
+### What a link or a mail shows
+src/privacy.stet and src/links.stet prove that:
+- A link's page is only given for a link that works, and is the same whoever is signed in. No phone number, address or note makes any difference to it.
+- Nobody else's name makes any difference to that page, a letter or a receipt.
+- A letter or a receipt is addressed to the address on its member's card, and takes nothing else from anyone's phone number, address or note.
+
+That's about the mail as src/mails.stet writes it. That it's written afresh for each try, and handed to the relay as written, is only tested. So is what a refusal by link says.
+
+The compiler checks who may read a contact (src/main.stet). Mailing gets only the address. The rules get only whether a number has a digit, whether an address has changed, and which card has a given address.
 
 ## What's checked or only tested
 The server checks on every change that nobody has two pegs, that borrowers are on the waiting list and members aren't, and that serial numbers go up in the order of entry. It also checks that a card is only given to the account with its address, and that a new account gets the card that was waiting for it. Those aren't proved. That a card follows when the secretary writes or corrects its address is only tested.
 
 Everything else is only tested:
 - A server that refused everything would keep the rules above. So src/model.tests plays random steps over many winters, as the secretary and with a clock that sometimes goes back, and the server has to accept and show just what a plain book does. That includes which peg each person gets, which leavers are held, the days on which a season can open, and the order of the call sheet. It also checks that someone who has been rung only loses a permanent offer by their own act or the secretary's.
+- src/post_model.tests plays letters, links and changes of address beside that book. After each step, just the right mail has to have gone, just the right links have to work, and "Members to chase" has to agree. That includes who is skipped for having a letter from today.
+- Scenes cover a relay that's down or slow, crashes while mail is waiting, the three days, the order of receipts, and a Renew by link racing a borrower's yes.
 - src/access.tests checks that the secretary's calls refuse everyone else. It also changes a name, a note, a phone number or an address, and has outsiders try every read and write to see if they can tell. That includes the refusals about a hold.
 - Scenes cover a member and a borrower acting at once, a leaver's renewal racing the first call about their peg, old screens, lost replies, crashes, a clock that's set back, and all of the page. src/phone_layout.tests lays the main screens out on a small phone.
 
@@ -91,4 +113,4 @@ For a hosting service, run `stet release --verify --target x86_64-linux-gnu` and
 - STET_BEHIND_PROXY=https says that a proxy in front of it handles TLS. With no proxy, as on a local network, set it to `none`. Passwords and cookies then travel unencrypted.
 - DATA is the folder that it saves in, which has to be on a disk that lasts. After the first start, set DATA_THERE=1, so that it won't start empty if that disk is missing. Back it up with `out/backup --from FOLDER --to NEW_FOLDER`, and never with cp.
 - ADMIN_EMAIL and ADMIN_PASSWORD add an admin. Use an address that's yours, since its mail can reset the password. If no admin can sign in, a new address adds another.
-- SMTP is the mail relay's HOST:PORT, and SMTP_LOGIN is user:password@HOST if it needs a login. MAIL_FROM is the sender's address, and SITE_URL is where a mail's links lead.
+- SMTP is the mail relay's HOST:PORT, and SMTP_LOGIN is user:password@HOST if it needs a login. MAIL_FROM is the sender's address, and SITE_URL is where a mail's links lead. Without them the letters can't be sent, and receipts fail after three days. The book keeps only a hash of each link, but a letter that's waiting has the link itself, so that can be in DATA and its backups.
