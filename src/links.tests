@@ -116,12 +116,15 @@ test "of a Renew by link and a borrower's yes at the same moment, exactly one is
     var it = Mailed()
     anonymous().send(answering(it.code("maija"), :undecided, :rest))
     _ = it.inbox.collect()
-    racers = [
+    var racers = [
       (anonymous(), answering(it.code("maija"), :rest, :renew)),
       (copy it.club.secretary, Server.offers.accept(it.club.offer("Aino", :winter))),
     ]
+    yes_goes_first = each(false, true)
+    if yes_goes_first { racers.reverse() }
     simulate(only: [], () => {
-      statuses = tasks.map_index(2, i => racers[i].0.post_call(racers[i].1).status())
+      var statuses = tasks.map_index(2, i => racers[i].0.post_call(racers[i].1).status())
+      if yes_goes_first { statuses.reverse() }
       (place, has_renewed) = (it.club.card("Maija").place else never, statuses[0] == 200)
       expect statuses.sorted() == [200, 400]
       expect (place.choice is :renew) == has_renewed and (place.borrower == "Aino") != has_renewed
