@@ -1,9 +1,7 @@
 # Notes
 
 ## Open questions
-- **If the secretary edits the notice after sending, which reply date and message does a link show?** The new ones, as a member's own page does, so that a correction reaches everyone. A letter that's still waiting gets them too. The alternative is to keep a copy with each letter.
-- **Which day is a letter from, if it had to wait overnight?** The day on which it went, or while it's waiting, the day on which it was written. So sending again during an outage of over a day adds a second letter, and both go. The alternative is to skip anyone who has a letter waiting, however old.
-- **Does someone who withdraws and comes back have to be rung again about a winter too?** No. I took rule 17 to be the answer to the last question, which was about a permanent place. A winter is never held, so the season's earlier call still covers it.
+- **What happens to a borrower when the member whose peg they're on is moved?** They go along to the new number, and the secretary is told so before confirming. A loan is of one member's place, so I don't count that as giving a peg away under rule 12, and the record of the winter isn't touched. The book doesn't tell the borrower, beyond showing the new number. The alternative is to refuse a move while either peg has a borrower, which would leave a wrong number in the book until the loan ends.
 
 ## Rules that always hold
 A place is a numbered peg in the hut. Everyone in the book has a card, whether or not they have an account.
@@ -11,12 +9,12 @@ A place is a numbered peg in the hut. Everyone in the book has a card, whether o
 1. A peg has one swimmer at most, and nobody has two pegs in a season.
 2. A member's peg is only lent while they're resting.
 3. Once a borrower has accepted, the member can't take their peg back that season. If both act together, only one of them gets it.
-4. A member only loses their peg by choosing to leave. Resting never costs it.
+4. A member only loses their peg by choosing to leave. Resting never costs it, and a move isn't losing it.
 5. Borrowing a winter never changes anyone's position on the waiting list.
 6. The people on the waiting list never change places with each other. Someone only comes off it by withdrawing or by taking a permanent place, and only the secretary can put someone anywhere but at its end, by giving a day that has passed.
 7. Permanent places are offered in the order of the waiting list, even to someone who is borrowing.
 8. Nobody who has borrowed, in this book or by the secretary's tick, is offered a winter while a first-timer who wants one goes without.
-9. There are never more offers than places, and a place only goes to someone whose turn it is. The one exception is copying in the club's existing members onto empty pegs, in the book's first season.
+9. There are never more offers than places, and a place only goes to someone whose turn it is. The one exception is copying in the club's existing members onto empty pegs, in the book's first season. A move gives nobody a place.
 10. Only the member, on their own page or by their link, or the secretary can make a member's choice, and only the person or the secretary can take someone off the list or end their loan.
 11. Past seasons and the record of who has borrowed are never rewritten. That record has every winter that was lent, and no other.
 12. A peg isn't given away or taken down while a borrower is on it.
@@ -24,12 +22,14 @@ A place is a numbered peg in the hut. Everyone in the book has a card, whether o
 14. A borrower is always on the waiting list, and a member never is.
 15. A leaver's change of mind never takes a permanent place from someone who has been rung about it, and nobody accepts one past a person who is due one and hasn't been rung.
 16. Opening a season never ends a loan before 1 May.
-17. Someone who withdraws and comes back has to be rung again about a permanent place.
+17. Someone who withdraws and comes back has to be rung again about a permanent place, but not about a winter, which the season's earlier call still covers.
 18. A link serves one member, in the season that it was sent in, and can change nothing but their answer. Once dead, it never works again.
 19. An answer by link obeys every rule that an answer on the member's own page does.
 20. A member's mail goes only to the address then on their card. No mail or link shows anyone else's name or details, beyond what the secretary's message says.
 21. No answer waits on mail, or fails because of it.
 22. The checks on saving learn only single facts about a phone number or an address, and nothing of a note. Mailing reads only the address.
+23. Only the secretary moves a member.
+24. After a move, every member still has exactly one peg, and the answer that they had before.
 
 ### Who may see and do what
 | Who | Sees | Does |
@@ -40,7 +40,7 @@ A place is a numbered peg in the hut. Everyone in the book has a card, whether o
 | Someone waiting | Also their own position and details, but nobody's name | Answers an offer once the secretary has rung, changes their phone number, leaves the list |
 | A borrower | Also who is on each peg this season | Also hands the winter back |
 | A member | Their own peg and details, and who is on each peg this season | Renews, rests or leaves, changes their phone number |
-| The secretary | Everything. Nobody else sees another's phone number or address, or any of the secretary's notes | Opens seasons, sends the letters, cancels links, keeps and ticks the cards, records anyone's answer, invites and disables swimmers' accounts |
+| The secretary | Everything. Nobody else sees another's phone number or address, or any of the secretary's notes | Opens seasons, sends the letters, cancels links, moves members, keeps and ticks the cards, records anyone's answer, invites and disables swimmers' accounts |
 | An admin | The same | Also gives out roles |
 
 ## Other rules
@@ -73,9 +73,20 @@ A place is a numbered peg in the hut. Everyone in the book has a card, whether o
 - Someone who is applying or waiting can't save a phone number that has no digit. Members and the secretary can leave one empty.
 - A card belongs to the account that has its email address, so no two cards share an address. A card can't hold an address with letters such as ä, so the secretary answers for someone who has no other.
 
+### Moves
+- "Move to another peg" is on a member's card. The secretary gives a peg's number, is told what will happen, and confirms. The member's own peg, or one that doesn't exist, is refused.
+- If that peg is empty, the member moves there and their old one becomes empty. If another member has it, even one who is leaving, the two swap.
+- Each keeps their answer, their order among those who gave the same one, and any borrower. A peg that has been lent still can't be taken back under its new number, and no offer or hold changes.
+- The new number shows wherever the old one did this season, even in a letter or a receipt that's still waiting to go. It carries into the next season, and earlier winters stay as they were.
+- A move sends no mail, and both members' links go on working.
+- If either peg changes hands before the move is confirmed, nothing moves, and the secretary is told which. A borrower's coming or going counts, and a changed answer doesn't. It's also refused if the peg has been taken down, or a new season opened.
+
 ### Letters and receipts
 - "Send the letters" first says how many will go, and which of those who haven't answered have no address. It's refused if the site has no mail set up. Opening a season sends nothing.
 - Each member who has an address and hasn't answered gets their own letter, with the winter, their peg, the reply date, the secretary's message and a new link. It skips anyone who has a sent or waiting letter from today whose link still works. One that failed today doesn't count.
+- A letter that goes after the reply date gives that date, and says that a late answer counts.
+- If the secretary edits the notice, a link shows the new reply date and message, and a letter that's still waiting gets them too.
+- A letter is from the day on which it went, or while it's waiting, the day on which it was written. So sending again during an outage of over a day adds a second letter, and both go.
 - "Members to chase" shows no address, no working letter, waiting to go, sent (with the day) or failed. That goes by the newest letter whose link works. The secretary can record an answer there, and is warned before a Leave.
 - Opening a link changes nothing and signs nobody in. It can be used again, even after the reply date. If the peg is lent, its page says that "someone" has it.
 - All of a member's links work until the next season opens, they lose the peg, their card's address is changed or removed, or the secretary presses "Cancel their links". Getting the address or a peg back doesn't revive them, and disabling a member's account doesn't end them. A dead link and a made-up one show the same page.
