@@ -67,6 +67,20 @@ test "a hold doesn't come back with someone who withdrew" {
   })
 }
 
+test "someone who withdrew and came back needn't be rung again about a winter" {
+  play(() => {
+    var club = Club(1, ["Maija"])
+    club.add_waiting(["Aino"])
+    club.choose("Maija", :rest)
+    club.ring("Aino", :winter, :thinking)
+    (aino, stake) = (joined("aino"), Stake { applied_on: day("2024-10-01") })
+    aino.send(Server.waiting.withdraw(club.id("Aino"), Seen.of(stake)))
+    aino.send(Server.waiting.apply("040 1"))
+    aino.send(Server.offers.accept(club.offer("Aino", :winter)))
+    expect club.card("Maija").place?.borrower == "Aino"
+  })
+}
+
 test "one of two leavers can stay while only one offer is held" {
   play(() => {
     club = club_of_three(leavers: ["Maija", "Olli"])

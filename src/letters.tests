@@ -149,6 +149,33 @@ test "a letter that had to wait is from the day on which it went" {
   })
 }
 
+test "a waiting letter gets the notice as it's been edited since" {
+  play(() => {
+    var club = Club(1, ["Maija"]), inbox = Inbox()
+    set_peer("smtp", :down)
+    _ = club.send_letters()
+    notice = Notice { reply_by: day("2027-03-15"), message: "Bring a hat." }
+    _ = club.secretary.send(
+      Server.seasons.update_notice(2026, Edit.of(notice_for("2027-03-02"), notice))
+    )
+    set_peer("smtp", :ok)
+    [letter] = inbox.collect(after: 15m) else never
+    expect letter.text.contains("by 15 March 2027") and letter.text.contains("Bring a hat.")
+  })
+}
+
+test "sending again during an outage of over a day adds a second letter, and both go" {
+  play(() => {
+    var club = Club(1, ["Maija"]), inbox = Inbox()
+    set_peer("smtp", :down)
+    _ = club.send_letters()
+    wait(25h)
+    expect club.send_letters() == 1
+    set_peer("smtp", :ok)
+    expect inbox.collect(after: 15m).map(it => it.to) == ["maija", "maija"]
+  })
+}
+
 // The fake relay takes a mail at once even when it's slow, so this scene plays one by hand.
 test "a mail is broken off if the address is changed before the relay has all of it" {
   play(() => {
