@@ -78,6 +78,40 @@ test "a letter has the winter, the peg, the reply date, the message and a link t
   })
 }
 
+test "a letter that's sent after the reply date gives it, and says that a late answer counts" {
+  play(() => {
+    var club = club_of_four(), inbox = Inbox()
+    (moment, is_late) = each(
+      ("2027-03-02T23:58:00+02:00", false),
+      ("2027-03-03T00:00:00+02:00", true),
+      ("2027-03-10T12:00:00+02:00", true),
+    )
+    club.go_to(moment)
+    _ = club.send_letters()
+    request = if is_late {
+      "The reply date was 2 March 2027, but a late answer counts. Please renew, rest for a winter or leave, at this link:"
+    } else {
+      "Please renew, rest for a winter or leave by 2 March 2027, at this link:"
+    }
+
+    expect inbox.collect().map(it => Text(it.text.lines()[2])) == [1, 2, 3].map(
+      peg => "Will you swim in the winter of 2026–27? Yours is peg {peg}. {request}"
+    )
+  })
+}
+
+test "a letter that has had to wait until after the reply date says so too" {
+  play(() => {
+    var club = Club(1, ["Maija"]), inbox = Inbox()
+    set_peer("smtp", :down)
+    _ = club.send_letters()
+    wait(48h)
+    set_peer("smtp", :ok)
+    [letter] = inbox.collect(after: 15m) else never
+    expect letter.text.contains("The reply date was 2 March 2027, but a late answer counts.")
+  })
+}
+
 test "any name and message that the book takes can be mailed" (
   name: state.UserName,
   message: state.Note,

@@ -11,15 +11,22 @@ pub data Mail { to: Email, subject: Text, text: Text }
 
 // Returns the letter whose link has this code, or none if that has died or its member has answered.
 // A browser doesn't send what follows the # to any server, so the code stays out of access logs.
-pub fn letter(db: State, site_url: Href, code: Str) -> Mail? {
+pub fn letter(db: State, site_url: Href, code: Str, today: time.Date) -> Mail? {
   card_id = try access.card_of_link(db, code)
   (key, peg) = try db.held_peg(card_id)
   if peg.choice is not :undecided { return none }
   season = try db.season
   (winter, link): (Text, Href) = (winter_name(season.year), "{site_url}/letter#{code}")
+  reply_by = date_words(season.reply_by)
+  request: Text = if today <= season.reply_by {
+    "Please renew, rest for a winter or leave by {reply_by}, at this link:"
+  } else {
+    "The reply date was {reply_by}, but a late answer counts. Please renew, rest for a winter or leave, at this link:"
+  }
+
   paragraphs: List<Text> = [
     "Hei, {db.name_on(card_id)}.",
-    "Will you swim in the winter of {winter}? Yours is peg {key.1}. Please renew, rest for a winter or leave by {date_words(season.reply_by)}, at this link:",
+    "Will you swim in the winter of {winter}? Yours is peg {key.1}. {request}",
     "{link}",
     "It needs no account. Anyone who has it can answer for you, so don't pass it on.",
     if season.message.is_blank() { "" } else { "From the secretary:\n{season.message}" },

@@ -56,7 +56,10 @@ pub fn send_queued(edit router: backend.Router) {
 
 fn send_letter(job: jobs.Job<Text>) -> Delivery {
   letter = database.state().letters.get(letter_key(job.value)) else panic("a job has a letter")
-  try_to_send(letter.written_at, (db, site_url) => mails.letter(db, site_url, job.value))
+  try_to_send(
+    letter.written_at,
+    (db, site_url) => mails.letter(db, site_url, job.value, day_of(Clock.now())),
+  )
 }
 
 fn save_delivery(edit db: State, edit tx: Tx, code: Text, delivery: Delivery) {

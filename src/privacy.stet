@@ -1,5 +1,6 @@
 // Proves that no query, link or mail tells a swimmer what they may not see. Each function asks,
 // changes a secret, and asks again. Nothing calls them, and `stet prove` proves them.
+import time
 import server/backend { Now, User }
 import server/private_rows { Private }
 import ./access
@@ -161,6 +162,7 @@ pub fn link_hides_names(
   now: Now,
   site_url: Href,
   code: Text,
+  today: time.Date,
   id: Text,
   name: UserName,
 ) -> ProofOnly<Bool> fails nothing {
@@ -168,11 +170,15 @@ pub fn link_hides_names(
 
   card = db.cards.get(id) else return proof_only(true)
   if db.letters.get(state.letter_key(code))?.card_id == id { return proof_only(true) }
-  before =
-    (outcome(() => Reply.link(links.page(user, now, db, code))), mails.letter(db, site_url, code))
+  before = (
+    outcome(() => Reply.link(links.page(user, now, db, code))),
+    mails.letter(db, site_url, code, today),
+  )
   rename(edit db, id, card, name)
-  after =
-    (outcome(() => Reply.link(links.page(user, now, db, code))), mails.letter(db, site_url, code))
+  after = (
+    outcome(() => Reply.link(links.page(user, now, db, code))),
+    mails.letter(db, site_url, code, today),
+  )
   proof_only(identical(before, after))
 }
 
@@ -197,6 +203,7 @@ pub fn mail_goes_by_the_card(
   edit db: State,
   site_url: Href,
   code: Text,
+  today: time.Date,
   receipt: Receipt,
   member: Text,
   own: Contact,
@@ -208,10 +215,10 @@ pub fn mail_goes_by_the_card(
   is_theirs = db.letters.get(state.letter_key(code))?.card_id == member
   if id == member and contact.email != own.email { return proof_only(true) }
   db.contacts.put(member, Private(member, own))
-  (letter, news) = (mails.letter(db, site_url, code), mails.receipt(db, member, receipt))
+  (letter, news) = (mails.letter(db, site_url, code, today), mails.receipt(db, member, receipt))
   db.contacts.put(id, Private(id, contact))
   (letter_after, news_after) =
-    (mails.letter(db, site_url, code), mails.receipt(db, member, receipt))
+    (mails.letter(db, site_url, code, today), mails.receipt(db, member, receipt))
   proof_only(
     news?.to == own.email
       and news_after == news
