@@ -1,7 +1,7 @@
 import test_tabs { css }
 import server/scenarios
 import ./account { joined }
-import ./club { club_of_four, club_of_three }
+import ./club { Club, club_of_four, club_of_three }
 import ./inbox { Inbox }
 import ./main { play }
 
@@ -48,5 +48,17 @@ test "a link's page, the members to chase and the letters' dialog fit a small ph
       expect not tab.overflows_horizontally(css("html, .card, .banner hgroup, dialog[open]"))
       tab.close()
     }
+  })
+}
+
+test "the call sheet's three totals are in one row on a phone, even in the largest hut" {
+  set_time_limit(2m)
+  play(() => {
+    tab = Club(500, ["Maija"]).secretary.open_tab("/calls")
+    tab.resize(each(320, 390), 800)
+    expect tab.texts(css(".stats dd")) == ["499", "0", "1"]
+    [first, second, third] = tab.bounding_boxes(css(".stats dd")) else never
+    expect first.y == second.y and second.y == third.y
+    expect not tab.overflows_horizontally(css("html, .stats, .stats dt, .stats dd"))
   })
 }
