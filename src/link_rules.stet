@@ -122,7 +122,7 @@ fn links_are_fixed(before: State, after: State) -> Bool {
 
 // A new season needs no rule here, since a letter has its year.
 fn links_end_in_time(before: State, after: State) -> Bool {
-  with_peg = after.pegs.all_changes(before.pegs, (_, was, peg) => {
+  with_peg = is_a_move(before, after) or after.pegs.all_changes(before.pegs, (_, was, peg) => {
     id = was?.holder else return true
     peg?.holder == id or after.link_round(id) > before.link_round(id)
   })

@@ -24,10 +24,14 @@ pub State is saved_state.Stored {
       receipts: _,
     } = after
 
+    keep_the_moves(before, after, edit tx)
     keep_to_own_business(before, after, edit tx)
     keep_the_seasons(before, after, edit tx)
-    keep_the_pegs(before, after, edit tx)
-    keep_the_holds(before, after, edit tx)
+    if not is_a_move(before, after) {
+      keep_the_pegs(before, after, edit tx)
+      keep_the_holds(before, after, edit tx)
+    }
+
     keep_the_list(before, after, edit tx)
     keep_cards_with_their_owners(before, after, edit tx)
     keep_the_links(before, after, edit tx)

@@ -2,6 +2,7 @@
 part fairness
 part link_rules
 part lookups
+part move_rules
 part own_business
 part rules
 

@@ -145,6 +145,59 @@ test "a member only loses their peg by choosing to leave" {
   expect broken_by("secretary", book => book.pegs.put((2026, 1), Peg {})).contains("only loses")
 }
 
+// Swaps two pegs without any of the mutation's checks.
+fn force_move(edit book: State, from: PegKey, to: PegKey) {
+  (own, other) = (book.pegs.get(from) else never, book.pegs.get(to) else never)
+  book.pegs.put(from, Peg {})
+  book.pegs.put(to, own)
+  book.pegs.put(from, other)
+}
+
+test "only the secretary moves a member" {
+  var book = sample_book()
+  book.pegs.insert((2026, 4), Peg {})
+  from = (2026, each(1, 2))
+  to = (2026, each(3, 4))
+  expect broken_in(book, "secretary", after => force_move(edit after, from, to)) == ""
+  expect broken_in(
+    book,
+    each("aino", "eero", "ilta", ""),
+    after => force_move(edit after, from, to),
+  ) == "only the secretary moves a member"
+}
+
+test "a move takes along all that's on both pegs, and changes nothing else" {
+  slip = each("answer", "order", "borrower", "lent", "member", "no peg", "links", "mail", "list")
+  broken = broken_by("secretary", book => {
+    force_move(edit book, (2026, 1), (2026, 3))
+    ilta = book.pegs.get((2026, 1)) else never
+    match slip {
+      "answer" => force_answer(edit book, 1, Peg { ..ilta, choice: :leave })
+      "order" => book.pegs.put((2026, 1), Peg { ..ilta, chosen_at: now })
+      "borrower" => book.pegs.put((2026, 1), Peg { ..ilta, borrower: none })
+      "lent" => book.pegs.put((2026, 1), Peg { holder: "ilta", choice: :rest })
+      "member" => book.pegs.put((2026, 1), Peg {})
+      "no peg" => book.pegs.remove((2026, 1))
+      "links" => book.end_links("ilta")
+      "mail" => force_receipt(edit book, "ilta", 1, :lent)
+      else => book.tickets.remove("pia")
+    }
+  })
+
+  expect broken == "a member only loses their peg by choosing to leave"
+}
+
+test "a move stays among this season's pegs" {
+  expect broken_by("secretary", book => force_move(edit book, (2026, 1), (2025, 1)))
+    .contains("rewritten")
+  broken = broken_by("secretary", book => {
+    book.pegs.insert((2026, 4), Peg {})
+    force_move(edit book, (2026, 1), (2026, 4))
+  })
+
+  expect broken.contains("only loses")
+}
+
 test "people on the list never change places" {
   first = Ticket { applied_on: time.date(Moment.epoch()), serial: "0" }
   expect broken_by(each("olli", "secretary"), book => book.tickets.put("olli", first))
