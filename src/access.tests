@@ -11,6 +11,7 @@ import ./inbox { Inbox }
 import ./letters
 import ./links
 import ./main { play }
+import ./moves { Move, Person, Side }
 import ./offers { Offer }
 import ./people { invited }
 import ./renewals { Answer }
@@ -139,10 +140,13 @@ fn secretly_rewrite(
 fn try_every_write(outsider: TestClient, id: Str, guess: Details) {
   (notice, offer) = (notice_for("2027-03-02"), Offer { year: 2026, id, kind: :winter })
   stake = Stake { applied_on: day("2024-10-01") }
+  from = Side { number: 1, member: Person { id, name: guess.name }, borrower: none }
+  move = Move { year: 2026, from, to: Side { number: 2, member: none, borrower: none } }
 
   // If the card is their own, the writes will end its loan, so they look first.
   _ = outsider.post_call(Server.cards.mine())
   _ = outsider.post_call(Server.hut.in_season(none))
+  _ = outsider.post_call(Server.moves.plan(id, 2))
 
   _ = outsider.post_call(Server.cards.update(id, Edit.of(guess, guess)))
   _ = outsider.post_call(Server.cards.set_phone(id, Edit<Phone>.of(guess.phone, "333")))
@@ -155,6 +159,7 @@ fn try_every_write(outsider: TestClient, id: Str, guess: Details) {
     Server.hut.take_down(2026, 1),
     Server.letters.cancel_links(id),
     Server.links.choose(id, Seen.of(Answer { year: 2026, choice: :rest }), :renew),
+    Server.moves.confirm(move),
     Server.offers.accept(offer),
     Server.offers.decline(offer),
     Server.offers.record_call(offer, :no_answer),

@@ -7,7 +7,9 @@ import ./account { signed_in }
 import ./call_sheet
 import ./cards { CardPage }
 import ./contacts { Details }
+import ./hut
 import ./letters { LetterStatus }
+import ./moves { Move }
 import ./offers { Offer }
 import ./peg { Choice }
 import ./renewals { Answer }
@@ -91,6 +93,19 @@ pub fn Club.ring(self, name: Str, kind: Kind, outcome: Outcome) {
   @secretary.send(Server.offers.record_call(@offer(name, kind), outcome))
 }
 
+pub fn Club.plan_move(self, name: Str, number: Int) -> Move {
+  @secretary.send(Server.moves.plan(@id(name), number))
+}
+
+pub fn Club.move(self, name: Str, number: Int) {
+  @secretary.send(Server.moves.confirm(@plan_move(name, number)))
+}
+
+// The member on each peg, or "" for an empty one.
+pub fn Club.wall(self, year: Int = 2026) -> List<Text> {
+  @secretary.send(Server.hut.in_season(year)).pegs.map(peg => peg.holder else "")
+}
+
 // Aino is resting on peg 1, Eero hasn't answered for peg 2, and Pia, Olli and Sanna are waiting.
 pub fn club_with_a_resting_member() -> Club {
   var club = Club(2, ["Aino", "Eero"])
@@ -115,6 +130,9 @@ pub fn club_of_four() -> Club {
   club.set_address("Seppo", "")
   club
 }
+
+// Maija, Olli, Riitta and Seppo have pegs 1 to 4, peg 5 is empty, and nobody is waiting.
+pub fn club_with_an_empty_peg() -> Club { Club(5, ["Maija", "Olli", "Riitta", "Seppo"]) }
 
 // Returns how many were written.
 pub fn Club.send_letters(self, year: Int = 2026) -> Int {

@@ -8,6 +8,7 @@ import ./cards
 import ./hut
 import ./letters
 import ./links
+import ./moves
 import ./offers
 import ./people
 import ./post
@@ -32,6 +33,7 @@ pub fn add(edit router: backend.Router) {
   hut.add_routes(edit router)
   letters.add_routes(edit router)
   links.add_routes(edit router)
+  moves.add_routes(edit router)
   offers.add_routes(edit router)
   people.add_routes(edit router)
   renewals.add_routes(edit router)
