@@ -3,7 +3,7 @@ import tasks
 import test_tabs { BrowserTab, css, open_tab }
 import server/scenarios { anonymous, move_clock }
 import ./account { joined }
-import ./club { Club, club_of_four, day, notice_for }
+import ./club { Club, club_of_four, club_with_an_empty_peg, day, notice_for }
 import ./contacts { Details }
 import ./inbox { Inbox }
 import ./main { play }
@@ -199,6 +199,24 @@ test "links die for good with a change of address or when cancelled, and not wit
     fresh = it.inbox.codes()
     expect fresh.keys() == ["maija", "olli"] and names_behind(fresh.values()) == ["Maija", "Olli"]
     expect names_behind(it.codes.values()) == ["", "", "Riitta"]
+  })
+}
+
+test "links go on working after a swap, and they and a receipt have the new numbers"
+    with test_tabs {
+  play(() => {
+    var club = club_with_an_empty_peg(), inbox = Inbox()
+    _ = club.send_letters()
+    codes = inbox.codes()
+    var it = Mailed { club, inbox, codes }
+    it.club.move("Maija", 3)
+    maija = it.open("maija")
+    expect maija.is_visible("Hei, Maija. Yours is peg 3.")
+    expect it.open("riitta").is_visible("Hei, Riitta. Yours is peg 1.")
+    maija.click("Rest for a winter")
+    [receipt] = it.inbox.collect() else never
+    expect receipt.to == "maija" and receipt.text.contains("your answer for peg 3 in")
+    expect it.choice("Maija") == :rest and it.choice("Riitta") == :undecided
   })
 }
 

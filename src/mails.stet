@@ -42,7 +42,10 @@ pub fn letter(db: State, site_url: Href, code: Str, today: time.Date) -> Mail? {
 // Returns none if the card has no address.
 pub fn receipt(db: State, card_id: Str, saved: Receipt) -> Mail? {
   to = try access.mailing_address(db, card_id)
-  (year, peg) = saved.peg
+  year = saved.peg.0
+
+  // They may have been moved while this was waiting, or have lost the peg.
+  peg = db.pegs.find(it => it.holder, (year, card_id))?.0.1 else saved.peg.1
   winter = winter_name(year)
   (subject, news): (Text, Text) = match saved.news {
     :answered(choice) => (

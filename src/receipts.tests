@@ -91,3 +91,35 @@ test "a receipt is tried for three days, and one that has failed doesn't hold up
     expect inbox.subjects(after: 15m) == ["maija: Your answer for 2026–27: Renew"]
   })
 }
+
+test "mail that's waiting when its member is moved has their new number for that winter" {
+  play(() => {
+    var club = club_of_four(), inbox = Inbox()
+    set_peer("smtp", :down)
+    club.choose("Maija", :rest)
+    club.accept("Aino", :winter)
+    club.choose("Riitta", :leave)
+    club.accept("Aino", :permanent)
+    _ = club.send_letters()
+    club.move("Maija", 2)
+    set_peer("smtp", :ok)
+    [answer, loan, letter, leavers] = inbox.collect(after: 15m) else never
+    expect answer.text.contains("your answer for peg 2 in")
+    expect loan.subject == "Peg 2 is lent for 2026–27" and loan.text.contains("Your peg 2 has")
+    expect letter.to == "olli" and letter.text.contains("Yours is peg 1.")
+    expect leavers.text.contains("your answer for peg 3 in")
+  })
+}
+
+test "a move in a new season leaves a waiting receipt from the last one as it was" {
+  play(() => {
+    var club = club_of_four(), inbox = Inbox()
+    set_peer("smtp", :down)
+    club.choose("Maija", :renew)
+    club.open_next_season()
+    club.move("Maija", 2)
+    set_peer("smtp", :ok)
+    [receipt] = inbox.collect(after: 15m) else never
+    expect receipt.text.contains("your answer for peg 1 in 2026–27")
+  })
+}
