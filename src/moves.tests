@@ -1,8 +1,10 @@
 import tasks
-import server/scenarios { anonymous, kill, start }
+import test_tabs { BrowserTab, css }
+import server/scenarios { anonymous, kill, start, wait }
 import ./account { joined }
 import ./club { Club, club_with_an_empty_peg }
 import ./hut
+import ./inbox { Inbox }
 import ./main { play }
 import ./offers
 import ./call_sheet
@@ -183,5 +185,96 @@ test "a swap that's sent again is made once, even if the server crashes or its d
     _ = simulate(() => same_call.post_call(swap))
     same_call.send(swap)
     expect club.wall() == ["Olli", "Maija"]
+  })
+}
+
+// Opens this member's card, and asks to move them.
+fn pick_peg(club: Club, name: Str, number: Str) -> BrowserTab {
+  tab = club.secretary.open_tab("/book/{club.id(name)}")
+  tab.type("Peg number", number)
+  tab.click("Move to another peg")
+  tab
+}
+
+test "the secretary is told of a swap and confirms it, and every screen has the new numbers"
+    with test_tabs {
+  play(() => {
+    club = club_with_an_empty_peg()
+    club.choose("Maija", :renew)
+    maija = joined("maija").open_tab("/")
+    wait(5s)
+    var inbox = Inbox()
+    tab = pick_peg(club, "Maija", "2")
+    expect tab.is_visible("Move Maija from peg 1 to peg 2?")
+    expect tab.is_visible("Maija and Olli will swap, so Olli gets peg 1.")
+    tab.click("Cancel")
+    expect club.wall()[0] == "Maija"
+    tab.click("Move to another peg")
+    tab.click("Swap")
+    expect tab.is_visible("They now have peg 2.") and tab.is_visible("Member, with peg 2")
+    expect tab.value("Peg number") == ""
+
+    tab.click("Hut")
+    expect tab.texts(css(".wall strong")) == ["Olli", "Maija", "Riitta", "Seppo"]
+    expect tab.texts(css(".wall small"))[..2] == ["No answer yet", "Swimming"]
+    tab.click("Calls")
+    expect tab.texts(css(".chase a[href^='/book']")) == ["Olli", "Riitta", "Seppo"]
+    expect tab.texts(css(".chase small")) == ["Peg 1", "Peg 3", "Peg 4"]
+    expect inbox.subjects() == []
+    expect maija.is_visible("Hei, Maija. Yours is peg 2.")
+    expect not maija.is_visible("Move to another peg")
+  })
+}
+
+test "the secretary is told where each borrower goes" with test_tabs {
+  play(() => {
+    var club = Club(2, ["Maija", "Olli"])
+    club.add_waiting(["Aino", "Eero"])
+    for name in ["Maija", "Olli"] { club.choose(name, :rest) }
+    for name in ["Aino", "Eero"] { club.accept(name, :winter) }
+    tab = pick_peg(club, "Maija", "2")
+    expect tab.texts(css("dialog .alert")) == [
+      "Aino is borrowing, and goes along to peg 2.",
+      "Eero is borrowing, and goes along to peg 1.",
+    ]
+    tab.click("Swap")
+    expect joined("aino").open_tab("/").is_visible("Peg 2, on loan from Maija")
+  })
+}
+
+test "the card says why a number is refused" with test_tabs {
+  play(() => {
+    (number, why) = each(("1", "They already have peg 1."), ("6", "The hut has no peg 6."))
+    tab = pick_peg(club_with_an_empty_peg(), "Maija", number)
+    expect tab.is_visible(why) and tab.count(css("dialog[open]")) == 0
+  })
+}
+
+test "the secretary is told if the peg was taken from another screen before they confirmed"
+    with test_tabs {
+  play(() => {
+    club = club_with_an_empty_peg()
+    tab = pick_peg(club, "Maija", "5")
+    expect tab.is_visible("Peg 5 is empty. Maija moves there, and peg 1 becomes empty.")
+    pick_peg(club, "Seppo", "5").click("Move")
+    wait(5s)
+    tab.click("Move")
+    expect tab.has_text(css("body"), "Peg 5 has changed hands, so nobody was moved.")
+    expect club.wall() == ["Maija", "Olli", "Riitta", "", "Seppo"]
+  })
+}
+
+test "the secretary is told if the member has lost their own peg before they confirmed"
+    with test_tabs {
+  play(() => {
+    var club = Club(2, ["Maija", "Olli"])
+    club.add_waiting(["Aino"])
+    club.choose("Maija", :leave)
+    tab = pick_peg(club, "Maija", "2")
+    club.accept("Aino", :permanent)
+    wait(5s)
+    tab.click("Swap")
+    expect tab.has_text(css("body"), "Peg 1 has changed hands, so nobody was moved.")
+    expect club.wall() == ["Aino", "Olli"]
   })
 }

@@ -4,6 +4,7 @@ import ./account { joined }
 import ./club { Club, club_of_four, club_of_three }
 import ./inbox { Inbox }
 import ./main { play }
+import ./contacts
 
 with scenarios, test_tabs
 
@@ -48,6 +49,24 @@ test "a link's page, the members to chase and the letters' dialog fit a small ph
       expect not tab.overflows_horizontally(css("html, .card, .banner hgroup, dialog[open]"))
       tab.close()
     }
+  })
+}
+
+test "a move's dialog fits a small phone, even with long names" {
+  set_time_limit(2m)
+  play(() => {
+    club = club_of_three()
+    club.choose("Olli", :rest)
+    club.accept("Aino", :winter)
+    for name in ["Maija", "Olli", "Aino"] {
+      club.rewrite(name, saved => contacts.Details { ..saved, name: name.repeat(12) })
+    }
+
+    tab = club.secretary.open_tab("/book/{club.id("Maija")}")
+    tab.resize(320, 800)
+    tab.type("Peg number", "2")
+    tab.click("Move to another peg")
+    expect tab.is_visible("Swap") and not tab.overflows_horizontally(css("dialog[open]"))
   })
 }
 

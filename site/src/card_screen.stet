@@ -8,6 +8,7 @@ import ../../src/people
 import ../../src/renewals
 import ../../src/waiting
 import ./layout { Field, Shell }
+import ./move_panel { MovePanel }
 import ./place_panel { PlacePanel }
 import ./wait_panel { WaitPanel }
 
@@ -42,6 +43,7 @@ view CardScreen(id: Text) at "/book/{id}" in Shell {
           </div>
         </section>
       }
+      <MovePanel id={id} peg={@card.place?.peg}/>
     </div>
     <div class="stack">
       <DetailsForm card={@card}/>

@@ -1,0 +1,2 @@
+form { overflow-wrap: anywhere }
+form :global(input) { max-width: 8rem }
