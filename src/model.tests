@@ -17,6 +17,7 @@ import ./seasons
 import ./offers
 import ./hut
 import ./call_sheet
+import ./moves
 
 with scenarios
 
@@ -38,6 +39,7 @@ pub type Deed =
   | tick(Bool)
   | add_peg
   | take_down
+  | move_to(Int)
   | next_season
   | set_clock_back
 
@@ -46,7 +48,7 @@ const deeds: List<Deed> = List.filled(6, Deed.choose(:rest)) + List.filled(6, De
   :choose(:leave), :choose(:renew), :choose(:undecided), :no, :no, :missed_call, :undo_no,
   :hand_back, :withdraw, :come_back, :come_back, :apply(0), :apply(2), :apply(9), :apply_now,
   :add_peg, :take_down, :next_season, :next_season, :set_clock_back, :tick(true), :tick(true),
-  :tick(false),
+  :tick(false), :move_to(1), :move_to(2), :move_to(4), :move_to(5),
 ]
 
 fn draw_steps(seed: u64, mix: [Deed]) -> List<Step> {
@@ -75,7 +77,7 @@ const wavering: List<Deed> = List.filled(6, Deed.choose(:leave))
     :choose(:renew), :choose(:renew), :choose(:rest), :choose(:rest), :choose(:undecided), :yes,
     :yes,
     :yes, :no, :undo_no, :hand_back, :withdraw, :come_back, :come_back, :apply(9), :apply_now,
-    :add_peg, :take_down,
+    :add_peg, :take_down, :move_to(1), :move_to(5),
   ]
 
 test "someone who has been rung only loses a permanent offer by their own act or the secretary's" (
@@ -179,6 +181,7 @@ pub fn Both.take_step(edit self, step: Step) {
       number = 1 + step.pick % (@book.hooks.size + 1)
       expect @accepts(Server.hut.take_down(year, number)) == @book.take_down(number)
     }
+    :move_to(number) => expect @moves(name, number) == @book.move(name, number)
     :next_season => {
       // If it's too early, the secretary tries again on the first day that has to work.
       if not @opens_next_season() {
@@ -204,6 +207,15 @@ fn Both.opens_next_season(edit self) -> Bool {
   is_open
 }
 
+fn Both.moves(self, name: Str, number: Int) -> Bool {
+  move = @club.plan_move(name, number) catch refusal {
+    expect refusal.kind is :invalid
+    return false
+  }
+
+  @accepts(Server.moves.confirm(move))
+}
+
 pub fn Both.today(self) -> time.Date { @club.secretary.send(Server.seasons.current()).today }
 
 fn Both.go_to(edit self, later: time.Date) {
@@ -216,7 +228,7 @@ fn Both.target_of(self, step: Step) -> (Text, Kind) {
   suited = match step.deed {
     :yes | :no | :missed_call => @book.offers()
     :undo_no => @book.noes
-    :choose(_) => with_either_kind(@book.members())
+    :choose(_) | :move_to(_) => with_either_kind(@book.members())
     :hand_back => with_either_kind(@book.borrowers())
     :withdraw | :tick(_) => with_either_kind(@book.waiting())
     else => with_either_kind(everyone.filter(it => not (@book.members() + @book.waiting()).has(it)))

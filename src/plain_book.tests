@@ -165,6 +165,16 @@ pub fn PlainBook.take_down(edit self, number: Int) -> Bool {
   true
 }
 
+// The two hooks' number plates are exchanged.
+pub fn PlainBook.move(edit self, name: Str, number: Int) -> Bool {
+  from = @hooks.find_where(hook => hook.member == name) else return false
+  to = @hooks.find_where(hook => hook.number == number and hook.member != name) else return false
+  @hooks[to].number = @hooks[from].number
+  @hooks[from].number = number
+  @hooks.sort_by(hook => hook.number)
+  true
+}
+
 pub fn PlainBook.turn_the_page(edit self, today: time.Date) -> Bool {
   earliest = time.Date.of(@year + 1, if @borrowers().is_empty() { 1 } else { 5 }, 1) else never
   if today < earliest { return false }

@@ -27,7 +27,8 @@ const events: List<Event> = List.filled(4, Event.send)
     :by_link(:renew), :by_link(:renew), :cancel, :move, :move, :drop_address, :next_day, :next_day,
     :in_book(:choose(:rest)), :in_book(:choose(:undecided)), :in_book(:missed_call),
     :in_book(:hand_back), :in_book(:come_back), :in_book(:take_down), :in_book(:add_peg),
-    :in_book(:next_season), :in_book(:tick(true)),
+    :in_book(:next_season), :in_book(:tick(true)), :in_book(:move_to(1)), :in_book(:move_to(3)),
+    :in_book(:move_to(5)),
   ]
 
 test "the mail and the links agree with a plain book over many winters" (seed: u64) {
