@@ -40,7 +40,7 @@ fn is_a_move(before: State, after: State) -> Bool {
     and letters.all_changes(before.letters, (_, _, _) => false)
     and link_rounds.all_changes(before.link_rounds, (_, _, _) => false)
     and receipts.all_changes(before.receipts, (_, _, _) => false)
-    and not pegs.all_changes(before.pegs, (_, _, _) => false)
+    and not pegs.all_changes(before.pegs, (_, was, peg) => peg?.holder == was?.holder)
     and pegs.all_changes(before.pegs, (key, was, peg) => {
       key.0 == before.year()
         and was is not none

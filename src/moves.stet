@@ -50,7 +50,7 @@ export mutation confirm(_staff: Staff, edit db: State, move: Move) {
 
   db.check_is_current(move.year)
   (own, other) = (peg_as_shown(db, move.year, move.from), peg_as_shown(db, move.year, move.to))
-  if own.holder is none or move.from.number == move.to.number {
+  if own.holder is none or own.holder == other.holder {
     fail calls.invalid("Pick a member, and a peg that isn't theirs.")
   }
 
