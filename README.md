@@ -1,13 +1,13 @@
 # A Winter on Loan
 
-An ice swimming club's renewal book. Each season, members renew, rest for a winter or leave. The app works out how many permanent and one-winter places that frees, and gives the secretary a call sheet of whom to ring. A resting member lends their peg in the hut to someone who is waiting, and neither loses their standing. The secretary can mail each member a letter, with a link by which they answer without an account. NOTES.md has the rules.
+An ice swimming club's renewal book. Each season, members renew, rest for a winter or leave. The app works out how many permanent and one-winter places that frees, and gives the secretary a call sheet of whom to ring. A resting member lends their peg in the hut to someone who is waiting, and neither loses their standing. The secretary can mail each member a letter, with a link by which they answer without an account, and can move a member to another peg. NOTES.md has the rules.
 
     ADMIN_EMAIL=you@example.com ADMIN_PASSWORD=… stet run --watch    # then open http://127.0.0.1:8081
     stet prove && stet test
 
 Sign in with that address, start the book, and copy in the members and the waiting list. Anyone can create an account, with a code that's mailed to them (`stet run` prints the mail), and gets the card that has their address. Those who never sign in answer by their letter's link, or through the secretary. Admins appoint secretaries under Accounts, and can demote or disable each other. The tests and `--watch` need Node 22.15 or later, and the tests of layout need Chromium.
 
-Start reading at src/turns.stet, which says whose turn it is. src/state.stet has the data, src/rules.stet, src/own_business.stet and src/link_rules.stet how it may change, and src/access.stet who may see it. src/post.stet sends the letters and receipts. The page is in site/.
+Start reading at src/turns.stet, which says whose turn it is. src/state.stet has the data, src/rules.stet, src/own_business.stet, src/link_rules.stet and src/move_rules.stet how it may change, and src/access.stet who may see it. src/post.stet sends the letters and receipts. The page is in site/.
 
 ## Limits
 - A recorded yes, a removal from the waiting list or a day of applying can't be undone.
@@ -19,7 +19,14 @@ Start reading at src/turns.stet, which says whose turn it is. src/state.stet has
 The proofs trust Stet's store, and say nothing of a call that panics.
 
 ### Every change that the server can save
-These are in src/rules.stet, src/own_business.stet and src/link_rules.stet. They cover mutations that are added later, but not rows that were saved before a rule was.
+These are in src/rules.stet, src/own_business.stet, src/link_rules.stet and src/move_rules.stet. They cover mutations that are added later, but not rows that were saved before a rule was.
+
+Moves:
+- Only the secretary moves a member.
+- In a move, this season's pegs trade numbers. Each takes along its member, their answer and its moment, its borrower, and whether it has been lent. Nothing else in the book changes, so no link dies and no letter or receipt is written.
+- After a move, every member who had exactly one peg still has exactly one, with the same answer, and the two pegs have the members that the secretary was shown, the other way round. These are claims on `confirm` alone, in src/moves.stet.
+
+It's only tested that a move is refused in just the right cases, that the secretary is told the right thing, and that the screens and the mail show the new number. In the rules below, a move gives nobody a place, and costs nobody a peg or a loan. The record of a borrowed winter keeps the number that the peg had when it was lent, which no screen shows.
 
 Pegs and loans:
 - Only a resting member's peg is lent, and only while it has no borrower.
@@ -96,14 +103,14 @@ The compiler checks who may read a contact (src/main.stet). Mailing gets only th
 The server checks on every change that nobody has two pegs, that borrowers are on the waiting list and members aren't, and that serial numbers go up in the order of entry. It also checks that a card is only given to the account with its address, and that a new account gets the card that was waiting for it. Those aren't proved. That a card follows when the secretary writes or corrects its address is only tested.
 
 Everything else is only tested:
-- A server that refused everything would keep the rules above. So src/model.tests plays random steps over many winters, as the secretary and with a clock that sometimes goes back, and the server has to accept and show just what a plain book does. That includes which peg each person gets, which leavers are held, the days on which a season can open, and the order of the call sheet. It also checks that someone who has been rung only loses a permanent offer by their own act or the secretary's.
-- src/post_model.tests plays letters, links and changes of address beside that book. After each step, just the right mail has to have gone, just the right links have to work, and "Members to chase" has to agree. That includes who is skipped for having a letter from today.
-- Scenes cover a relay that's down or slow, crashes while mail is waiting, the three days, the order of receipts, and a Renew by link racing a borrower's yes.
+- A server that refused everything would keep the rules above. So src/model.tests plays random steps over many winters, as the secretary and with a clock that sometimes goes back, and the server has to accept and show just what a plain book does. That includes which peg each person gets, where a move leaves everyone, which leavers are held, the days on which a season can open, and the order of the call sheet. It also checks that someone who has been rung only loses a permanent offer by their own act or the secretary's.
+- src/post_model.tests plays letters, links, moves and changes of address beside that book. After each step, just the right mail has to have gone, just the right links have to work, and "Members to chase" has to agree. That includes who is skipped for having a letter from today.
+- Scenes cover a relay that's down or slow, crashes while mail is waiting, the three days, the order of receipts, what a letter says after the reply date, and a Renew by link racing a borrower's yes.
 - src/access.tests checks that the secretary's calls refuse everyone else. It also changes a name, a note, a phone number or an address, and has outsiders try every read and write to see if they can tell. That includes the refusals about a hold.
-- Scenes cover a member and a borrower acting at once, a leaver's renewal racing the first call about their peg, old screens, lost replies, crashes, a clock that's set back, and all of the page. src/phone_layout.tests lays the main screens out on a small phone.
+- Scenes cover a member and a borrower acting at once, a leaver's renewal racing the first call about their peg, two moves and a yes racing for one peg, old screens, lost replies, crashes, a clock that's set back, and all of the page. src/phone_layout.tests lays the main screens out on a small phone.
 
 ## Stet's parts
-The page uses the starter's look, data_table, dialog, toasts, tabs, menus, avatar and icons. It leaves out sortable, since nobody may reorder the waiting list, and combobox, since people are found by the tables' search. Every button has words and there are few commands, so it has no tooltips or shortcuts.
+The page uses the starter's look, data_table, dialog, toasts, tabs, menus, avatar and icons. It leaves out sortable, since nobody may reorder the waiting list, and combobox, since people are found by the tables' search, and a peg is picked by typing the number on the wall. Every button has words and there are few commands, so it has no tooltips or shortcuts.
 
 ## Putting it online
 Stet's pages are experimental, and `stet doc KNOWN.pages` lists their known bugs.
