@@ -16,17 +16,21 @@ Start reading at src/turns.stet, which says whose turn it is. src/state.stet has
 - "Sent" means that the mail relay took the letter. The book doesn't hear of one that bounces later.
 
 ## What's proved
-The proofs trust Stet's store, and say nothing of a call that panics.
+The proofs trust Stet's store, and say nothing of a call that panics. They're about the server, and these are only tested:
+- That the screens are right and up to date, and that a button sends what it says.
+- That what's saved is what was asked for, such as Rest and not Leave, or the day that the secretary typed. The rules say who may make a change, but can't tell what they meant.
+- Signing in, and who is given which role. "The secretary" here includes admins, and a "swimmer" is anyone else with an account.
+- Working out what day it is in Finland.
 
 ### Every change that the server can save
-These are in src/rules.stet, src/own_business.stet, src/link_rules.stet and src/move_rules.stet. They cover mutations that are added later, but not rows that were saved before a rule was.
+These are in src/rules.stet, src/own_business.stet, src/link_rules.stet and src/move_rules.stet. They cover code that's added later, but not rows that were saved before a rule was.
 
 Moves:
 - Only the secretary moves a member.
 - In a move, this season's pegs trade numbers. Each takes along its member, their answer and its moment, its borrower, and whether it has been lent. Nothing else in the book changes, so no link dies and no letter or receipt is written.
-- After a move, every member who had exactly one peg still has exactly one, with the same answer, and the two pegs have the members that the secretary was shown, the other way round. These are claims on `confirm` alone, in src/moves.stet.
+- After a move, every member who had one peg still has exactly one, and the same answer. Whoever is moved ends up on the peg that the secretary confirmed. This is proved only of "Move to another peg", in src/moves.stet.
 
-It's only tested that a move is refused in just the right cases, that the secretary is told the right thing, and that the screens and the mail show the new number. In the rules below, a move gives nobody a place, and costs nobody a peg or a loan. The record of a borrowed winter keeps the number that the peg had when it was lent, which no screen shows.
+When a move is refused, and what the secretary is told, are only tested. The rules below don't count a move as gaining or losing a peg or a loan. The record of a borrowed winter keeps the peg's old number, which no screen shows.
 
 Pegs and loans:
 - Only a resting member's peg is lent, and only while it has no borrower.
@@ -39,55 +43,53 @@ Pegs and loans:
 The first two rest on checks in src/peg.stet that run on every call.
 
 Held offers:
-- When a leaver changes their answer, everyone who was due a permanent place and had been rung about it is still due one. The secretary's other changes can still take such an offer away.
+- When a leaver changes their answer, everyone who was due a permanent place and had been rung about it is still due one. The secretary's other changes, including opening a season, can still take such an offer away.
 - Nobody on the list takes a permanent place while someone ahead, who is due one, hasn't been rung about it.
 - Nobody joins the list with a hold from before they withdrew, so they have to be rung again about a permanent place.
 
-The first holds because `choose` tries the change out on every call, and refuses it. That it refuses no more than it must, and that the leaver's page says the same, is only tested.
+The first is checked on every call: the server tries the new answer out, and refuses it if a held offer would go. That it refuses no more than it must is only tested.
 
 The waiting list:
-- Nobody's entry is ever edited, and lending a peg leaves the list exactly as it was. So does handing a winter back, though that's a claim on `hand_back` alone.
-- Nobody comes off the list when a season opens, a no is recorded, another person's answer is saved, or someone else joins or leaves. Another change that removes one person counts as their withdrawal, even if it also edits a card or undoes a no. It's only tested that no other mutation makes one.
+- Nobody's entry is ever edited, and lending a peg leaves the list exactly as it was. So does "Hand the winter back".
+- Nobody comes off the list when a season opens, a no is recorded, another person's answer is saved, or someone else joins or leaves. That nothing else takes them off, apart from withdrawing or taking a permanent place, is only tested.
 - A new entry is never dated before today, or before anyone on the list, unless the secretary gives a day that has passed. No entry is dated after both today and the last on the list.
-- A change that ticks or unticks a saved card leaves the season, the list, the pegs, the calls and the record of winters as they were. So the tick stays when a season opens, or when someone leaves or comes back.
+- Ticking or unticking "Borrowed before this book" on a saved card leaves the season, the list, the pegs, the calls and the record of winters as they were. So the tick stays when a season opens, or when someone leaves or comes back.
 
 Seasons:
 - Seasons open one after another, and none before the year that it starts in. A new one has no leavers, answers or loans.
-- While anyone is borrowing, no season opens before 1 May of the year that it starts in. Working out the day in Finland is only tested.
+- While anyone is borrowing, no season opens before 1 May of the year that it starts in.
 - Pegs, calls and loans are only written in the current season. The record of a borrowed winter is never edited or removed, and no card is removed.
 
 Links and receipts:
 - Only the secretary writes a letter, and only to a member who hasn't answered. Its link is for that member and that season, which never change.
 - A change by link needs a link that works. It alters only that member's answer and adds only their receipt, even if the secretary is signed in. All the rules about pegs and holds apply to it.
 - A member's links die when they lose their peg, when their address is changed or removed, or when a season opens. Otherwise only the secretary can end them. A dead link never works again.
-- Each changed answer, and each peg's first loan of a season, saves a receipt for its member, and no receipt says anything else.
+- Each changed answer, and each peg's first loan of a season, saves a receipt of just that for its member. No other receipt is saved.
 
-That "Cancel their links" kills them, that the secretary's other edits don't, and that a link is refused in just the cases and words of the member's own page, are only tested.
+It's only tested that a saved letter or receipt is then mailed, and that the mail gives the right answer, peg and dates. It's also only tested that "Cancel their links" kills a member's links, that the secretary's other edits don't, and that a link is refused just when the member's own page would be.
 
 Who may act:
 - Only the secretary changes the season, adds or takes down a peg, records a call, undoes a no, or ticks or unticks a card.
 - Only the secretary can put someone on the list with a phone number that has no digit, or give such a number to someone who is on it.
 - Only the secretary changes someone else's card, choice, entry on the list or loan, or answers their offer. The one exception is a member's choice by their own link. A swimmer can only answer their own once they've been rung about that kind of place this season.
 
-The rules can't tell what the secretary meant. That their change saves only the answer that they gave, and ends only the loan that they meant to, is only tested.
-
 A card counts as a swimmer's own if it's tied to their account. That it's the right card is checked, and not proved.
 
 ### Whose turn it is
 `State.offers` is proved against src/fairness.stet, which reads the saved rows without the code's helpers:
 - An offer only goes to someone who is waiting and hasn't turned that kind of place down this season.
-- Permanent places go by the day of applying and then by serial number, whoever has borrowed.
-- Winters go to first-timers ahead of anyone who has borrowed, in any season of this book or by the secretary's tick, and otherwise in the same order. Someone who is offered a permanent place isn't offered a winter.
-- There are never more offers than free places of that kind, and none is left over while someone who could be offered it has no offer that's as good.
+- Permanent places go by the day of applying and then by the order of entry, whoever has borrowed.
+- Winters are offered to first-timers ahead of anyone who has borrowed, in any season of this book or by the secretary's tick, and otherwise in the same order. Someone who is offered a permanent place isn't offered a winter.
+- There are never more offers than free places of that kind, and no place is left over while someone who could have it goes without an offer.
 
-That the call sheet and people's own pages show those offers is only tested.
+That's about the offers at each moment, and not about who swims in the end. An offer that isn't held can go, so a first-timer can be left with nothing after a past borrower has accepted. That the call sheet and people's own pages show those offers is only tested.
 
 ### What a swimmer can see
-src/privacy.stet proves that these make no difference to what a swimmer's queries return or refuse:
-- Another person's phone number, address or note, and the secretary's note on their own card.
-- The name on anyone else's card, if either of the two isn't on a peg this season.
+src/privacy.stet proves that a swimmer who reads the book learns nothing of:
+- Another person's phone number or address, or any of the secretary's notes, even on their own card.
+- The name on anyone else's card, unless both of them are on a peg this season.
 
-That covers the four queries that read the book for a signed-in swimmer, which that file lists by hand. It doesn't cover mutations' replies, the names and addresses of accounts, or how long a reply takes.
+That covers the four queries that a swimmer's screens read the book by, which that file lists by hand. It doesn't cover the reply to a change, the names and addresses of accounts, or how long a reply takes.
 
 ### What a link or a mail shows
 src/privacy.stet and src/links.stet prove that:
@@ -100,7 +102,7 @@ That's about the mail as src/mails.stet writes it. That it's written afresh for 
 The compiler checks who may read a contact (src/main.stet). Mailing gets only the address. The rules get only whether a number has a digit, whether an address has changed, and which card has a given address.
 
 ## What's checked or only tested
-The server checks on every change that nobody has two pegs, that borrowers are on the waiting list and members aren't, and that serial numbers go up in the order of entry. It also checks that a card is only given to the account with its address, and that a new account gets the card that was waiting for it. Those aren't proved. That a card follows when the secretary writes or corrects its address is only tested.
+The server checks on every change that nobody has two pegs, that borrowers are on the waiting list and members aren't, and that a day's applicants are numbered in the order of entry. It also checks that a card is only given to the account with its address, and that a new account gets the card that was waiting for it. Those aren't proved. That a card follows when the secretary writes or corrects its address is only tested.
 
 Everything else is only tested:
 - A server that refused everything would keep the rules above. So src/model.tests plays random steps over many winters, as the secretary and with a clock that sometimes goes back, and the server has to accept and show just what a plain book does. That includes which peg each person gets, where a move leaves everyone, which leavers are held, the days on which a season can open, and the order of the call sheet. It also checks that someone who has been rung only loses a permanent offer by their own act or the secretary's.
