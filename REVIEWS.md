@@ -38,3 +38,32 @@ I saw each of these. They may be as you want them, but each could hurt someone.
 - **An invitation that has expired locks its member out.** They can neither create an account nor reset a password, and are told to ask for another. Their card says "This card has an account" and offers no invitation, so the secretary has to know to use Accounts.
 - **Someone who applies online before being copied in can't then be copied in** with that address, as a member or with their real day of applying. The secretary is only told "Another card already has that address", and has to clear the first card by hand.
 - **A second address makes a first-timer of a past borrower,** as README.md warns. Aino handed a winter back, applied again under the same name, and was due that winter again.
+
+## 9 January 2027, a second look, at 2aeded6
+I found one bug, which anyone who signs in can meet. The code hasn't changed since the review above, and I didn't try its three bugs again.
+
+### What I tried
+I looked mostly at the page, with the built server and a stand-in mail relay, and real clicks, taps and keys in Chromium.
+- The main menu, the tables' search and sorting, wrong addresses, and the longest names on a phone.
+- Double clicks and double taps on "Members to chase", a peg taken back while a yes was being confirmed, and a kill while a card was being added.
+- A link's page while its member was disabled or signed out in another tab, and two links in one tab.
+- Back after signing out, a demoted secretary's open page, a borrower's hut after handing back, and an invitation to a mistyped address.
+- Letters with lone dots, control characters and 1,000 emoji in the message, and eight sets of unusual, wrong or missing mail settings.
+- A book saved by the build at b676297, killed, and opened by this one. It kept its members, loan, call and sessions, and the old build then refused to start on it.
+- Several hundred random steps as the secretary and three swimmers, on a copy without the link in bug 1. Nothing else panicked.
+
+### Bugs
+**1. "My winter", the first link in the main menu, doesn't work.**
+- Input: Maija signs in, presses "Hut", and then presses "My winter". It's the same on a phone, from "Change password", and for the secretary.
+- Right answer: her own page opens. That's where a member renews, rests or leaves, and where someone who is waiting answers an offer. A swimmer's menu has only these two links.
+- What it did: it stayed on the hut and showed no message. The page panicked with "this link has data that doesn't fit in its address, such as an empty part of its path". Pressing "A Winter on Loan" at the top does lead to her page.
+- To see it, give `stet eval src/main.stet` the line `tab = joined("ann").open_tab("/hut"); tab.click("My winter")`.
+
+### For the owner to decide
+I saw each of these. They may be as you want them, but each could hurt someone.
+- **Undoing a no doesn't bring back the hold.** Tuula is leaving, and the first in line is thinking it over, so her Renew is refused. The secretary presses "No" by mistake, and then "Undo". The call is forgotten, Tuula's Renew now goes through, and the person who was rung has no offer.
+- **A slip in the year of applying goes straight to the top of the list.** An applicant who was entered with 1026 for 2026 became No. 1 with no question asked, and took the permanent offer that was held for Aino. The day can't be changed afterward. A two-digit year is refused.
+- **The letters can go without the message that's on the screen.** The secretary types "The fee is 50", and sends the letters without pressing "Save the notice". The panel does say "the saved notice", but the dialog gives no warning, and all nine went without it. Once it's saved, "0 letters will go" for the rest of that day.
+- **A Renew on the wrong row of "Members to chase" can't be put back to no answer.** It takes one press, and the member's card only offers Renew, Rest and Leave. They're no longer chased and get no letter, so only a receipt tells them, and only if they have an address.
+- **"Done" throws away a card that has been typed but not added.** The secretary adds one applicant, types the last one's name and presses "Done". That person isn't on the list, and the screen may still say "The card has been added." about the one before.
+- **An invitation doesn't say who it's from.** Its subject is "You're invited", and it has only a link to choose a password, with no word of the club or the book. A member who ignores it can't create an account for themselves, but is told to find that mail or ask for another.
