@@ -38,12 +38,12 @@ pub view Shell(children: view()) in Layout {
     <header>
       <a class="brand" href="/"><Icon name={icons.snowflake}/>"A Winter on Loan"</a>
       <nav aria-label="Main">
-        <NavLink to=""><Icon name={icons.waves}/>"My winter"</NavLink>
-        <NavLink to="hut"><Icon name={icons.house}/>"Hut"</NavLink>
+        <NavLink to="/"><Icon name={icons.waves}/>"My winter"</NavLink>
+        <NavLink to="/hut"><Icon name={icons.house}/>"Hut"</NavLink>
         if @is_staff {
-          <NavLink to="calls"><Icon name={icons.phone}/>"Calls"</NavLink>
-          <NavLink to="book"><Icon name={icons.book_open}/>"Book"</NavLink>
-          <NavLink to="season"><Icon name={icons.calendar}/>"Season"</NavLink>
+          <NavLink to="/calls"><Icon name={icons.phone}/>"Calls"</NavLink>
+          <NavLink to="/book"><Icon name={icons.book_open}/>"Book"</NavLink>
+          <NavLink to="/season"><Icon name={icons.calendar}/>"Season"</NavLink>
         }
       </nav>
       <div class="row"><AccountMenu name={@name} is_staff={@is_staff}/></div>
@@ -52,10 +52,10 @@ pub view Shell(children: view()) in Layout {
   </div>
 }
 
-view NavLink(to: Str, children: view()) {
-  live is_current = (router.segments().first() else "") == to
+view NavLink(to: Href, children: view()) {
+  live is_current = "/{router.segments().first() else ""}" == "{to}"
 
-  <a href="/{to}" aria-current={if @is_current { "page" }}>
+  <a href={to} aria-current={if @is_current { "page" }}>
     children()
   </a>
 }
