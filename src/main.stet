@@ -18,6 +18,7 @@ import ./post
 import ./privacy  // so that its claims are proved
 import ./routes
 import ./state { database }
+import ./undoing  // so that its claim is proved
 
 // Only these can look inside a contact, which has a phone number, an address and a note.
 claim never uses private_rows.read_as except [

@@ -102,6 +102,34 @@ test "someone who has been rung only loses a permanent offer by their own act or
   })
 }
 
+// Here people say no, withdraw and come back, in any order, and the secretary keeps undoing.
+const second_thoughts: List<Deed> = List.filled(5, Deed.missed_call)
+  + List.filled(3, Deed.no)
+  + List.filled(3, Deed.undo_no)
+  + [
+    :choose(:leave), :choose(:leave), :choose(:rest), :choose(:rest), :choose(:renew), :withdraw,
+    :withdraw, :come_back, :come_back, :come_back, :yes,
+  ]
+
+test "a no that's undone at once leaves the call sheet and every hold as they were" (seed: u64) {
+  set_time_limit(2m)
+  steps = draw_steps(seed, second_thoughts)
+  play(() => {
+    var both = Both()
+    for step in steps {
+      both.take_step(step)
+      sheet = both.club.secretary.send(Server.call_sheet.current())
+      if sheet.due.is_empty() { continue }
+      offer = sheet.due[step.pick % sheet.due.size].offer
+      no = if step.is_astray { Outcome.passed_over } else { Outcome.declined }
+      both.club.secretary.send(Server.offers.record_call(offer, no))
+      both.club.secretary.send(Server.offers.undo_no(offer))
+      expect both.club.secretary.send(Server.call_sheet.current()) == sheet
+      both.compare()
+    }
+  })
+}
+
 // The answers here were worked out by hand, so they check the plain book too.
 test "a winter goes round the first-timers, and then back to whoever has waited longest" {
   play(() => {
@@ -149,7 +177,8 @@ pub fn Both.take_step(edit self, step: Step) {
     }
     :missed_call => {
       outcome = if step.pick < 128 { Outcome.no_answer } else { Outcome.thinking }
-      expect @accepts(Server.offers.record_call(offer, outcome)) == @book.leave_open(name, kind)
+      expect @accepts(Server.offers.record_call(offer, outcome))
+        == @book.leave_open(name, kind, outcome)
     }
     :undo_no => expect @accepts(Server.offers.undo_no(offer)) == @book.undo_no(name, kind)
     :hand_back => expect @accepts(Server.offers.hand_back(id, year)) == @book.hand_back(name)
@@ -259,6 +288,11 @@ pub fn Both.compare(self) {
   for kind in Kind.all {
     expect sheet.due.filter(call => call.offer.kind == kind).map(call => (call.name, kind))
       == @book.offers().filter(it => it.1 == kind)
+  }
+
+  for call in sheet.due {
+    outcomes = @book.calls_to(call.name, call.offer.kind)
+    expect (call.last?.outcome, call.last?.tries else 0) == (outcomes.last(), outcomes.size)
   }
 
   expect sheet.free.permanent == @book.hooks.count(hook => hook.is_free())

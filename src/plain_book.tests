@@ -3,6 +3,7 @@
 // both.
 import time
 import ./peg { Choice }
+import ./state { Outcome }
 import ./turns { Kind }
 
 // People go by their names. `answered` counts the answers that members had given before this one.
@@ -18,6 +19,9 @@ pub data Hook {
 pub fn Hook.is_free(self) -> Bool { @borrower is none and (@member is none or @choice is :leave) }
 pub fn Hook.is_spare(self) -> Bool { @borrower is none and @choice is :rest }
 
+// A call that ended in neither a yes nor a no. A no is written beside it, and doesn't rub it out.
+pub data OpenCall { name: Text, kind: Kind, outcome: Outcome }
+
 // The methods that return a Bool say whether the club allows it, and otherwise change nothing.
 pub data PlainBook {
   year: Int,
@@ -26,7 +30,7 @@ pub data PlainBook {
   winters: List<(Text, Int)> = [],  // who has borrowed, and in which year
   ticked: List<Text> = [],          // who borrowed before the book
   noes: List<(Text, Kind)> = [],    // this season's
-  rung: List<Text> = [],            // those who owe an answer about a permanent place
+  calls: List<OpenCall> = [],       // this season's
   answers: Int = 0,
   past: Map<Int, List<Hook>> = Map(),
 }
@@ -61,7 +65,13 @@ fn PlainBook.due_for_good(self) -> List<Text> {
   @offers().filter(it => it.1 is :permanent).map(it => it.0)
 }
 
-pub fn PlainBook.held(self) -> List<Text> { @due_for_good().filter(name => @rung.has(name)) }
+pub fn PlainBook.calls_to(self, name: Str, kind: Kind) -> List<Outcome> {
+  @calls.filter(call => call.name == name and call.kind == kind).map(call => call.outcome)
+}
+
+fn PlainBook.was_rung(self, name: Str) -> Bool { not @calls_to(name, :permanent).is_empty() }
+
+pub fn PlainBook.held(self) -> List<Text> { @due_for_good().filter(name => @was_rung(name)) }
 
 // A free hook that goes costs the last of those who are due one, unless there's one to spare.
 pub fn PlainBook.is_held(self, hook: Hook) -> Bool {
@@ -69,7 +79,7 @@ pub fn PlainBook.is_held(self, hook: Hook) -> Bool {
   hook.is_free()
     and due.size == @hooks.count(it => it.is_free())
     and due.last() is some(last)
-    and @rung.has(last)
+    and @was_rung(last)
 }
 
 pub fn PlainBook.choose(edit self, name: Str, choice: Choice) -> Bool {
@@ -99,7 +109,7 @@ pub fn PlainBook.join_now(edit self, name: Str, today: time.Date) -> Bool {
 pub fn PlainBook.withdraw(edit self, name: Str) -> Bool {
   at = @waiting().find(name) else return false
   @line.remove(at)
-  @rung.retain(it => it != name)
+  @calls.retain(call => call.name != name or call.kind is :winter)
   _ = @hand_back(name)
   true
 }
@@ -110,16 +120,16 @@ pub fn PlainBook.hand_back(edit self, name: Str) -> Bool {
   true
 }
 
-pub fn PlainBook.leave_open(edit self, name: Str, kind: Kind) -> Bool {
+pub fn PlainBook.leave_open(edit self, name: Str, kind: Kind, outcome: Outcome) -> Bool {
   if not @offers().has((name, kind)) { return false }
-  if kind is :permanent { @rung.push(name) }
+  @calls.push(OpenCall { name, kind, outcome })
   true
 }
 
 pub fn PlainBook.say_yes(edit self, name: Str, kind: Kind) -> Bool {
   if not @offers().has((name, kind)) { return false }
   due = @due_for_good()
-  if due.find(name) is some(turn) and not due[..turn].all(it => @rung.has(it)) { return false }
+  if due.find(name) is some(turn) and not due[..turn].all(it => @was_rung(it)) { return false }
   fitting = @hooks.filter(hook => if kind is :winter { hook.is_spare() } else { hook.is_free() })
   chosen = fitting.min_by(hook => hook.answered) else never
   at = @hooks.find(chosen) else never
@@ -137,7 +147,6 @@ pub fn PlainBook.say_yes(edit self, name: Str, kind: Kind) -> Bool {
 pub fn PlainBook.say_no(edit self, name: Str, kind: Kind) -> Bool {
   if not @offers().has((name, kind)) { return false }
   @noes.push((name, kind))
-  if kind is :permanent { @rung.retain(it => it != name) }
   true
 }
 
@@ -181,7 +190,7 @@ pub fn PlainBook.turn_the_page(edit self, today: time.Date) -> Bool {
   @past[@year] = @hooks
   @year += 1
   @noes.clear()
-  @rung.clear()
+  @calls.clear()
   for edit hook in @hooks {
     hook = Hook {
       number: hook.number,
