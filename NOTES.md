@@ -30,6 +30,7 @@ A place is a numbered peg in the hut. Everyone in the book has a card, whether o
 22. The checks on saving learn only single facts about a phone number or an address, and nothing of a note. Mailing reads only the address.
 23. Only the secretary moves a member.
 24. After a move, every member still has exactly one peg, and the answer that they had before.
+25. A no that's undone at once leaves every offer and hold as it was.
 
 ### Who may see and do what
 | Who | Sees | Does |
@@ -57,6 +58,7 @@ A place is a numbered peg in the hut. Everyone in the book has a card, whether o
 - A call covers every later offer of that kind in the season. Someone whose offer went can accept the next one without being rung again, and a permanent one is held at once. That includes a peg that was added for copying in a member.
 - Saying no costs no position. The person isn't offered that kind of place again until next season.
 - No answer, or "thinking it over", keeps an offer open until the secretary passes the person over. That counts as a no. The secretary can undo either.
+- An undo puts the person's call back as it was just before the no, whoever entered that, with any hold and their right to answer on their own page. They're back to not having been rung if no call came before it, if it's about a permanent place and they've withdrawn since, or if the no was saved before the book kept earlier calls. It reverses nobody else's answer.
 - The peg that has been resting longest is lent first. A new member gets an empty peg before a leaver's, and an earlier leaver's before a later one's. Both go by the order of the answers, whatever the clock says.
 - A borrower who accepts a permanent place moves to it, and the borrowed peg can be lent again.
 - If a borrower stops using a peg, it's lent to the next person and doesn't go back to its member, even if the yes was recorded by mistake.

@@ -45,7 +45,7 @@ The first two rest on checks in src/peg.stet that run on every call.
 Held offers:
 - When a leaver changes their answer, everyone who was due a permanent place and had been rung about it is still due one. The secretary's other changes, including opening a season, can still take such an offer away.
 - Nobody on the list takes a permanent place while someone ahead, who is due one, hasn't been rung about it.
-- Nobody joins the list with a hold from before they withdrew, so they have to be rung again about a permanent place.
+- Nobody joins the list with a hold from before they withdrew.
 
 The first is checked on every call: the server tries the new answer out, and refuses it if a held offer would go. That it refuses no more than it must is only tested.
 
@@ -84,6 +84,13 @@ A card counts as a swimmer's own if it's tied to their account. That it's the ri
 
 That's about the offers at each moment, and not about who swims in the end. An offer that isn't held can go, so a first-timer can be left with nothing after a past borrower has accepted. That the call sheet and people's own pages show those offers is only tested.
 
+### Undoing a no
+src/undoing.stet and src/offers.stet prove that:
+- A no or a passing over can always be undone at once, whoever entered it. Every offer and every call is then as it was, and holds and the right to answer go by those.
+- An undo changes no peg, no member's answer, nobody's place on the list, and no call but the one that's undone.
+
+What an undo brings back after other changes is only tested. That includes not bringing back a hold for someone who has withdrawn since.
+
 ### What a swimmer can see
 src/privacy.stet proves that a swimmer who reads the book learns nothing of:
 - Another person's phone number or address, or any of the secretary's notes, even on their own card.
@@ -105,7 +112,7 @@ The compiler checks who may read a contact (src/main.stet). Mailing gets only th
 The server checks on every change that nobody has two pegs, that borrowers are on the waiting list and members aren't, and that a day's applicants are numbered in the order of entry. It also checks that a card is only given to the account with its address, and that a new account gets the card that was waiting for it. Those aren't proved. That a card follows when the secretary writes or corrects its address is only tested.
 
 Everything else is only tested:
-- A server that refused everything would keep the rules above. So src/model.tests plays random steps over many winters, as the secretary and with a clock that sometimes goes back, and the server has to accept and show just what a plain book does. That includes which peg each person gets, where a move leaves everyone, which leavers are held, the days on which a season can open, and the order of the call sheet. It also checks that someone who has been rung only loses a permanent offer by their own act or the secretary's.
+- A server that refused everything would keep the rules above. So src/model.tests plays random steps over many winters, as the secretary and with a clock that sometimes goes back, and the server has to accept and show just what a plain book does. That includes which peg each person gets, where a move leaves everyone, which leavers are held, the days on which a season can open, and the call sheet's order and last calls. It also checks that someone who has been rung only loses a permanent offer by their own act or the secretary's.
 - src/post_model.tests plays letters, links, moves and changes of address beside that book. After each step, just the right mail has to have gone, just the right links have to work, and "Members to chase" has to agree. That includes who is skipped for having a letter from today.
 - Scenes cover a relay that's down or slow, crashes while mail is waiting, the three days, the order of receipts, what a letter says after the reply date, and a Renew by link racing a borrower's yes.
 - src/access.tests checks that the secretary's calls refuse everyone else. It also changes a name, a note, a phone number or an address, and has outsiders try every read and write to see if they can tell. That includes the refusals about a hold.

@@ -5,7 +5,7 @@ import server/backend { Staff, Tx, User }
 import ./access
 import ./peg { Peg }
 import ./post
-import ./state { Loan, Outcome, PhoneCall, State }
+import ./state { EarlierCall, Loan, Outcome, PhoneCall, State }
 import ./turns { Kind }
 
 // An offer as it was shown. Each mutation checks that it still stands.
@@ -60,23 +60,41 @@ export mutation record_call(
 
 fn note_call(edit db: State, tx: Tx, offer: Offer, outcome: Outcome) {
   check_stands(db, offer)
-  tries = (db.last_call(offer.id, offer.kind)?.tries else 0) + 1
-  db.phone_calls.put((db.year(), offer.id, offer.kind.name), PhoneCall {
-    outcome,
-    tries,
-    at: tx.now,
-  })
+  last = db.last_call(offer.id, offer.kind)
+  var call = PhoneCall { outcome, tries: (last?.tries else 0) + 1, at: tx.now, before_no: none }
+  if outcome is :declined | :passed_over and last is some(was) {
+    ticket = db.tickets.get(offer.id)?.serial else panic("only those on the list have offers")
+    call.before_no = EarlierCall { outcome: was.outcome, tries: was.tries, at: was.at, ticket }
+  }
+
+  db.phone_calls.put((db.year(), offer.id, offer.kind.name), call)
 }
 
-// Undoes a no, so that the person is in line again for any place that's still free.
+// Undoes a no, so that the person is in line again for any place that's still free, and their last
+// call is the one before it.
 export mutation undo_no(staff: Staff, edit db: State, offer: Offer) {
+  // It reverses nobody else's answer.
+  claim identical(db.pegs, old db.pegs) and identical(db.tickets, old db.tickets)
+  claim db.phone_calls.differs_only_at(old db.phone_calls, (offer.year, offer.id, offer.kind.name))
+
   _ = access.card(db, User.of_staff(staff), offer.id)
   db.check_is_current(offer.year)
   if not db.has_said_no(offer.id, offer.kind) {
     fail calls.invalid("That has already been undone.")
   }
 
-  db.phone_calls.remove((db.year(), offer.id, offer.kind.name))
+  key = (db.year(), offer.id, offer.kind.name)
+  match call_before_no(db, offer) {
+    some(call) => db.phone_calls.put(key, call)
+    none => db.phone_calls.remove(key)
+  }
+}
+
+// Someone who has withdrawn since has to be rung again about a permanent place.
+fn call_before_no(db: State, offer: Offer) -> PhoneCall? {
+  was = try db.last_call(offer.id, offer.kind)?.before_no
+  if offer.kind is :permanent and db.tickets.get(offer.id)?.serial != was.ticket { return none }
+  PhoneCall { outcome: was.outcome, tries: was.tries, at: was.at }
 }
 
 export mutation hand_back(user: User, edit db: State, id: Text, year: Int) {

@@ -78,8 +78,12 @@ pub data Loan { peg: Int }
 // How a call about an offer can end, other than with a yes.
 pub type Outcome = no_answer | thinking | declined | passed_over
 
-// The latest call to someone about one kind of place.
-pub data PhoneCall { outcome: Outcome, tries: Int, at: Moment }
+// The latest call to someone about one kind of place. A no keeps the one before it, for an undo.
+pub data PhoneCall { outcome: Outcome, tries: Int, at: Moment, before_no: EarlierCall? = none }
+  where before_no is none or outcome is :declined | :passed_over
+
+// `ticket` is the serial number of the one that they had then, which is gone if they've withdrawn.
+pub data EarlierCall { outcome: Outcome, tries: Int, at: Moment, ticket: Text }
 
 // `year` is the one that the season starts in.
 pub data Season { year: Int, is_first: Bool, reply_by: time.Date, message: Note }
