@@ -291,3 +291,27 @@ test "a second link that's opened in the same tab answers for its own member" wi
     expect it.choice("Maija") == :undecided and it.choice("Olli") == :renew
   })
 }
+
+test "pressing the answer that's showing on a link's page is checked like any other press"
+    with test_tabs {
+  play(() => {
+    var it = Mailed()
+    tab = it.open("maija")
+    tab.click("Renew")
+    expect it.inbox.subjects() == ["maija: Your answer for 2026–27: Renew"]
+    tab.click("Renew")
+    expect it.inbox.subjects() == [] and tab.count(css("[role=alert]:not(:empty)")) == 0
+
+    it.club.choose("Maija", :leave)
+    tab.click("Renew")
+    expect tab.has_text(css("body"), "The answer has changed") and it.choice("Maija") == :leave
+    expect tab.attribute("Leave the club", "aria-pressed") == "true"
+    tab.click("Renew")
+    expect tab.is_visible("Peg 1 is renewed for 2026–27.") and it.choice("Maija") == :renew
+    expect not tab.has_text(css("body"), "The answer has changed")
+
+    it.club.secretary.send(Server.letters.cancel_links(it.club.id("Maija")))
+    tab.click("Renew")
+    expect tab.is_visible(dead_page)
+  })
+}
