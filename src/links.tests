@@ -304,11 +304,11 @@ test "pressing the answer that's showing on a link's page is checked like any ot
 
     it.club.choose("Maija", :leave)
     tab.click("Renew")
-    expect tab.has_text(css("body"), "The answer has changed") and it.choice("Maija") == :leave
+    expect tab.has_text(css("body"), "has changed since you saw it") and it.choice("Maija") == :leave
     expect tab.attribute("Leave the club", "aria-pressed") == "true"
     tab.click("Renew")
     expect tab.is_visible("Peg 1 is renewed for 2026–27.") and it.choice("Maija") == :renew
-    expect not tab.has_text(css("body"), "The answer has changed")
+    expect not tab.has_text(css("body"), "has changed since you saw it")
 
     it.club.secretary.send(Server.letters.cancel_links(it.club.id("Maija")))
     tab.click("Renew")
