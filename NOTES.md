@@ -31,6 +31,7 @@ A place is a numbered peg in the hut. Everyone in the book has a card, whether o
 23. Only the secretary moves a member.
 24. After a move, every member still has exactly one peg, and the answer that they had before.
 25. A no that's undone at once leaves every offer and hold as it was.
+26. Pressing an answer saves it, finds it already saved, or says why not.
 
 ### Who may see and do what
 | Who | Sees | Does |
@@ -46,6 +47,7 @@ A place is a numbered peg in the hut. Everyone in the book has a card, whether o
 
 ## Other rules
 - A member can change their answer, even from leaving, until someone else accepts their peg, it's taken down, or the next season opens. But a leaver's change is refused while it would take away a held offer, whoever enters it. Their page says which applies, and names nobody.
+- Pressing the answer that's showing is checked like any other press, though a Leave isn't confirmed again. If the book has a different answer, nothing is saved, and the screen says that it has changed and shows the one that stands. If the link has died or the peg has gone, it says that. Otherwise nothing happens, except that a screen whose answer was changed while it was open says so at the next press, whichever that is.
 - A permanent offer is held once the secretary records "Didn't pick up" or "Wants to think it over". The hold ends when that person accepts, says no, is passed over or withdraws.
 - Someone may accept a permanent place while those ahead are still thinking. If one who is due hasn't been rung, the secretary is told whom to ring first, and a swimmer is told to wait for the secretary.
 - A member who never answers keeps their peg, and it's offered to nobody. The secretary is shown whom to chase.

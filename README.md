@@ -18,7 +18,7 @@ Start reading at src/turns.stet, which says whose turn it is. src/state.stet has
 ## What's proved
 The proofs trust Stet's store, and say nothing of a call that panics. They're about the server, and these are only tested:
 - That the screens are right and up to date, and that a button sends what it says.
-- That what's saved is what was asked for, such as Rest and not Leave, or the day that the secretary typed. The rules say who may make a change, but can't tell what they meant.
+- That what's saved is what was asked for, such as a no and not a missed call, or the day that the secretary typed. The rules say who may make a change, but can't tell what they meant.
 - Signing in, and who is given which role. "The secretary" here includes admins, and a "swimmer" is anyone else with an account.
 - Working out what day it is in Finland.
 
@@ -84,6 +84,13 @@ A card counts as a swimmer's own if it's tied to their account. That it's the ri
 
 That's about the offers at each moment, and not about who swims in the end. An offer that isn't held can go, so a first-timer can be left with nothing after a past borrower has accepted. That the call sheet and people's own pages show those offers is only tested.
 
+### Saving an answer
+src/renewals.stet proves that, on any screen or by link:
+- An answer that isn't refused leaves the book with the one that was pressed. It's refused if the book had another than the one that was showing.
+- Pressing the answer that's showing changes no answer, and saves no receipt.
+
+That each press reaches the server, and what the screen then says, are only tested.
+
 ### Undoing a no
 src/undoing.stet and src/offers.stet prove that:
 - A no or a passing over can always be undone at once, whoever entered it. Every offer and every call is then as it was, and holds and the right to answer go by those.
@@ -116,6 +123,7 @@ Everything else is only tested:
 - src/post_model.tests plays letters, links, moves and changes of address beside that book. After each step, just the right mail has to have gone, just the right links have to work, and "Members to chase" has to agree. That includes who is skipped for having a letter from today.
 - Scenes cover a relay that's down or slow, crashes while mail is waiting, the three days, the order of receipts, what a letter says after the reply date, and a Renew by link racing a borrower's yes.
 - src/access.tests checks that the secretary's calls refuse everyone else. It also changes a name, a note, a phone number or an address, and has outsiders try every read and write to see if they can tell. That includes the refusals about a hold.
+- src/presses.tests presses each answer on a link's page, a member's own and their card, against each answer that the book may have by then. src/menu.tests presses every link in the menus from every screen, on a phone too.
 - Scenes cover a member and a borrower acting at once, a leaver's renewal racing the first call about their peg, two moves and a yes racing for one peg, old screens, lost replies, crashes, a clock that's set back, and all of the page. src/phone_layout.tests lays the main screens out on a small phone.
 
 ## Stet's parts

@@ -304,7 +304,8 @@ test "pressing the answer that's showing on a link's page is checked like any ot
 
     it.club.choose("Maija", :leave)
     tab.click("Renew")
-    expect tab.has_text(css("body"), "has changed since you saw it") and it.choice("Maija") == :leave
+    expect tab.has_text(css("body"), "has changed since you saw it")
+      and it.choice("Maija") == :leave
     expect tab.attribute("Leave the club", "aria-pressed") == "true"
     tab.click("Renew")
     expect tab.is_visible("Peg 1 is renewed for 2026–27.") and it.choice("Maija") == :renew

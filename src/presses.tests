@@ -81,13 +81,15 @@ test "someone who presses Renew again is told that it has changed, even if the p
   })
 }
 
-test "nothing happens on pressing an answer that the screen has just caught up with" {
+test "a screen that has just caught up says so once, even for the answer that it now shows" {
   play(() => {
     (club, choice) = (Club(1, ["Maija"]), each(answers))
     tab = showing(club, each(Screen.own_page, Screen.card), :undecided)
     club.choose("Maija", choice)
     wait(15s)
     var inbox = Inbox()
+    press(tab, choice, () => {})
+    expect alerts(tab).contains("changed")
     press(tab, choice, () => {})
     expect alerts(tab) == "" and marked_answer(tab) == label_of(choice) and inbox.subjects() == []
   })

@@ -87,14 +87,24 @@ pub fn save_answer(edit db: State, edit tx: Tx, id: Str, seen: Seen<Answer>, cho
   // The proof of that rule in rules.stet needs this stated here.
   claim if succeeds { state.held_offers_stay(old db, db) }
 
+  // Unless it's refused, the book had the answer that they saw, and has the one that they pressed.
+  claim if succeeds {
+    has_answered(old db, id, seen.value.choice) and has_answered(db, id, choice)
+  }
+
+  claim if choice == seen.value.choice { identical(db, old db) }
+
   (key, saved) = db.held_peg(id) else fail calls.invalid("This card doesn't have a peg any more.")
+  standing = Answer { year: key.0, choice: saved.choice }
+
+  // Pressing the answer that's showing only asks whether it still stands.
+  if choice == seen.value.choice { return seen.check_unchanged(standing) }
   var peg = saved
   if not peg.choose(choice, moment_after_all_answers(db, tx.now)) {
     fail calls.invalid("A borrower has already accepted this peg. It comes back next season.")
   }
 
-  seen.check_unchanged(Answer { year: key.0, choice: saved.choice })
-  if choice == saved.choice { return }
+  seen.check_unchanged(standing)
   if saved.choice is :leave and db.breaks_a_hold(key, peg) {
     fail calls.invalid(
       "This peg is held for someone who has been rung about it, so the answer can't change."
@@ -103,6 +113,12 @@ pub fn save_answer(edit db: State, edit tx: Tx, id: Str, seen: Seen<Answer>, cho
 
   db.pegs.put(key, peg)
   post.add_receipt(edit db, edit tx, id, key, :answered(choice))
+}
+
+spec fn has_answered(db: State, id: Str, choice: Choice) -> Bool {
+  any number: Int {
+    db.pegs.row((db.year(), number)) is some(peg) and peg.holder == id and peg.choice == choice
+  }
 }
 
 // Pegs go in the order of their members' answers. This is now, unless the server's clock has stood

@@ -12,9 +12,10 @@ pub data Decision { seen: Seen<Answer>, choice: Choice }
 pub view PlacePanel(place: Place, on.choose: Decision) {
   live decision = calls.deciding_on(Answer { year: place.year, choice: place.choice })
 
+  // Even the answer that's showing is sent, since the book may have another by now.
   fn choose(choice: Choice) {
-    if choice == place.choice { return }
-    if choice is :leave and not await confirm_leaving(place.peg) { return }
+    is_new_leave = choice is :leave and place.choice is not :leave
+    if is_new_leave and not await confirm_leaving(place.peg) { return }
     await on.choose(Decision { seen: @decision.seen, choice })
   }
 
