@@ -1,10 +1,12 @@
-import test_tabs { css }
-import server/scenarios
+import test_tabs { css, open_tab }
+import server/scenarios { wait }
 import ./account { joined }
-import ./club { Club, club_with_a_resting_member, details_for }
+import ./club { Club, club_with_a_resting_member, club_with_an_empty_peg, details_for }
+import ./inbox { Inbox }
 import ./main { play }
 import ./renewals
 import ./offers
+import ./cards
 
 with scenarios, test_tabs
 
@@ -45,6 +47,42 @@ test "the secretary adds a peg, and can only take down a free one" {
     expect tab.texts(css(".plate")) == ["1", "2"]
     expect club.secretary.send(Server.hut.take_down(2026, each(1, 2))) fails e
       and e.message == "Someone has that peg, so it has to stay."
+  })
+}
+
+test "an empty peg stays up if a leaver is moved there before the secretary confirms" {
+  play(() => {
+    var club = club_with_an_empty_peg(), inbox = Inbox()
+    _ = club.send_letters()
+    code = inbox.codes().get("olli") else never
+    club.choose("Olli", :leave)
+    tab = club.secretary.open_tab("/hut")
+    tab.click("Take down peg 5")
+    club.move("Olli", 5)
+    wait(5s)
+    tab.click("Take it down")
+    expect club.wall() == ["Maija", "", "Riitta", "Seppo", "Olli"]
+    expect tab.has_text(css("body"), "Peg 5 has changed hands, so nothing was taken down.")
+    link = open_tab("/letter#{code}", browser: "olli")
+    link.click("Renew")
+    expect link.is_visible("Peg 5 is renewed for 2026–27.")
+  })
+}
+
+test "a leaver's peg stays up if two are swapped meanwhile, and can then be taken down on purpose" {
+  play(() => {
+    club = club_with_an_empty_peg()
+    for name in ["Olli", "Riitta"] { club.choose(name, :leave) }
+    tab = club.secretary.open_tab("/hut")
+    tab.click("Take down peg 2")
+    club.move("Olli", 3)
+    wait(each(0s, 5s))
+    tab.click("Take it down")
+    expect club.wall() == ["Maija", "Riitta", "Olli", "Seppo", ""]
+    tab.click("Take down peg 2")
+    tab.click("Take it down")
+    expect club.secretary.send(Server.cards.former()).map(row => row.name) == ["Riitta"]
+    expect tab.texts(css(".plate")) == ["1", "3", "4", "5"] and club.card("Olli").place?.peg == 3
   })
 }
 
