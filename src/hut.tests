@@ -2,6 +2,7 @@ import test_tabs { css, open_tab }
 import server/scenarios { wait }
 import ./account { joined }
 import ./club { Club, club_with_a_resting_member, club_with_an_empty_peg, details_for }
+import ./contacts { Details }
 import ./inbox { Inbox }
 import ./main { play }
 import ./renewals
@@ -83,6 +84,19 @@ test "a leaver's peg stays up if two are swapped meanwhile, and can then be take
     tab.click("Take it down")
     expect club.secretary.send(Server.cards.former()).map(row => row.name) == ["Riitta"]
     expect tab.texts(css(".plate")) == ["1", "3", "4", "5"] and club.card("Olli").place?.peg == 3
+  })
+}
+
+test "two leavers who have the same name aren't taken for each other" {
+  play(() => {
+    club = club_with_an_empty_peg()
+    for name in ["Olli", "Riitta"] { club.choose(name, :leave) }
+    club.rewrite("Riitta", saved => Details { ..saved, name: "Olli" })
+    tab = club.secretary.open_tab("/hut")
+    tab.click("Take down peg 2")
+    club.move("Olli", 3)
+    tab.click("Take it down")
+    expect tab.has_text(css("body"), "Peg 2 has changed hands") and club.wall().size == 5
   })
 }
 

@@ -2,6 +2,7 @@
 // The server has to accept just the steps that the book does.
 import calls { ExportCall, Seen }
 import random
+import test_tabs { css }
 import time
 import server/scenarios { move_clock, wait }
 import ./account { signed_in }
@@ -126,6 +127,39 @@ test "a no that's undone at once leaves the call sheet and every hold as they we
       both.club.secretary.send(Server.offers.undo_no(offer))
       expect both.club.secretary.send(Server.call_sheet.current()) == sheet
       both.compare()
+    }
+  })
+}
+
+// Here pegs keep falling free and changing hands.
+const reshuffling: List<Deed> = List.filled(4, Deed.choose(:leave)) + [
+  :choose(:rest), :choose(:renew), :yes, :yes, :hand_back, :come_back, :add_peg, :add_peg,
+  :take_down, :move_to(1), :move_to(1), :move_to(2), :move_to(2), :move_to(3), :move_to(4),
+]
+
+test "a peg is only taken down in the hands that the secretary saw, whatever happens meanwhile" (
+  seed: u64,
+) with test_tabs {
+  set_time_limit(2m)
+  steps = draw_steps(seed, reshuffling)
+  play(() => {
+    var both = Both()
+    tab = both.club.secretary.open_tab("/hut")
+    for meanwhile in steps.chunks(4) {
+      wait(5s)
+      seen = both.book.hooks.first_where(hook => hook.is_free())
+      if seen is some(hook) { tab.click("Take down peg {hook.number}") }
+      for step in meanwhile { both.take_step(step) }
+      was = seen else continue
+      wait(5s)
+      tab.click("Take it down")
+      found = both.book.hooks.first_where(hook => hook.number == was.number)
+      has_changed_hands = found is some(hook) and hook.member != was.member
+      is_down = not has_changed_hands and both.book.take_down(was.number)
+      both.compare()
+      told = tab.texts(css("[role=alert]")).join("")
+      expect told.is_empty() == is_down and told.contains("changed hands") == has_changed_hands
+      if not is_down { tab.click("Dismiss") }
     }
   })
 }
