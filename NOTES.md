@@ -32,6 +32,7 @@ A place is a numbered peg in the hut. Everyone in the book has a card, whether o
 24. After a move, every member still has exactly one peg, and the answer that they had before.
 25. A no that's undone at once leaves every offer and hold as it was.
 26. Pressing an answer saves it, finds it already saved, or says why not.
+27. A peg is only taken down while it's in the hands that the secretary saw.
 
 ### Who may see and do what
 | Who | Sees | Does |
@@ -73,7 +74,7 @@ A place is a numbered peg in the hut. Everyone in the book has a card, whether o
 - Only the secretary checks that an applicant is new, by eye. A second email address gets a second card at the end of the list, which counts as a first-timer unless it's ticked.
 - Members can be copied in throughout the book's first season, onto any empty peg, even one that's on offer. After that, a forgotten member has to go through the list.
 - Seasons open one after another, and none before the calendar year that it starts in. Opening one ends every loan and can't be undone, so while anyone is borrowing it's refused until 1 May of that year. The Season page then says how many are, and from which day it can be opened.
-- The hut has 1 to 500 pegs. The secretary can add one, or take down one that's free for a new member.
+- The hut has 1 to 500 pegs. The secretary can add one, or take down one that's free for a new member, even a leaver's. If it changes hands between the press and the confirming, nothing is taken down, and the secretary is told so.
 - Someone who is applying or waiting can't save a phone number that has no digit. Members and the secretary can leave one empty.
 - A card belongs to the account that has its email address, so no two cards share an address. A card can't hold an address with letters such as ä, so the secretary answers for someone who has no other.
 

@@ -91,6 +91,9 @@ src/renewals.stet proves that, on any screen or by link:
 
 That each press reaches the server, and what the screen then says, are only tested.
 
+### Taking down a peg
+src/hut.stet proves that "Take down" touches only the peg that was asked for, and only while it has no borrower and the same member, or none, as the page sent. That the page sends what it showed at the press, and what the secretary is told, are only tested.
+
 ### Undoing a no
 src/undoing.stet and src/offers.stet prove that:
 - A no or a passing over can always be undone at once, whoever entered it. Every offer and every call is then as it was, and holds and the right to answer go by those.
@@ -119,7 +122,7 @@ The compiler checks who may read a contact (src/main.stet). Mailing gets only th
 The server checks on every change that nobody has two pegs, that borrowers are on the waiting list and members aren't, and that a day's applicants are numbered in the order of entry. It also checks that a card is only given to the account with its address, and that a new account gets the card that was waiting for it. Those aren't proved. That a card follows when the secretary writes or corrects its address is only tested.
 
 Everything else is only tested:
-- A server that refused everything would keep the rules above. So src/model.tests plays random steps over many winters, as the secretary and with a clock that sometimes goes back, and the server has to accept and show just what a plain book does. That includes which peg each person gets, where a move leaves everyone, which leavers are held, the days on which a season can open, and the call sheet's order and last calls. It also checks that someone who has been rung only loses a permanent offer by their own act or the secretary's.
+- A server that refused everything would keep the rules above. So src/model.tests plays random steps over many winters, as the secretary and with a clock that sometimes goes back, and the server has to accept and show just what a plain book does. That includes which peg each person gets, where a move leaves everyone, which leavers are held, the days on which a season can open, and the call sheet's order and last calls. It also checks that someone who has been rung only loses a permanent offer by their own act or the secretary's, and plays random steps between pressing "Take down" and confirming it.
 - src/post_model.tests plays letters, links, moves and changes of address beside that book. After each step, just the right mail has to have gone, just the right links have to work, and "Members to chase" has to agree. That includes who is skipped for having a letter from today.
 - Scenes cover a relay that's down or slow, crashes while mail is waiting, the three days, the order of receipts, what a letter says after the reply date, and a Renew by link racing a borrower's yes.
 - src/access.tests checks that the secretary's calls refuse everyone else. It also changes a name, a note, a phone number or an address, and has outsiders try every read and write to see if they can tell. That includes the refusals about a hold.

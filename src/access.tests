@@ -156,7 +156,7 @@ fn try_every_write(outsider: TestClient, id: Str, guess: Details) {
   _ = outsider.post_call(Server.letters.send(2026))
   for call in [
     Server.hut.add_peg(2026),
-    Server.hut.take_down(2026, 1),
+    Server.hut.take_down(2026, 1, id),
     Server.letters.cancel_links(id),
     Server.links.choose(id, Seen.of(Answer { year: 2026, choice: :rest }), :renew),
     Server.moves.confirm(move),

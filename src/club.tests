@@ -101,6 +101,13 @@ pub fn Club.move(self, name: Str, number: Int) {
   @secretary.send(Server.moves.confirm(@plan_move(name, number)))
 }
 
+// Takes a peg down, from a screen that's up to date now.
+pub fn Club.take_down(self, number: Int) {
+  pegs = @secretary.send(Server.hut.in_season(2026)).pegs
+  holder_id = pegs.first_where(peg => peg.number == number)?.holder_id
+  @secretary.send(Server.hut.take_down(2026, number, holder_id))
+}
+
 // The member on each peg, or "" for an empty one.
 pub fn Club.wall(self, year: Int = 2026) -> List<Text> {
   @secretary.send(Server.hut.in_season(year)).pegs.map(peg => peg.holder else "")

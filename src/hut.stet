@@ -8,8 +8,9 @@ import ./state { State }
 
 pub type PegUse = renewed | lent | resting | free | undecided
 
-// `holder` and `borrower` are names, which are left out for someone who may not see them.
-pub data ShownPeg { key number: Int, use: PegUse, holder: Text?, borrower: Text? }
+// `holder` and `borrower` are names, which are left out for someone who may not see them. Only
+// someone who may take the peg down is given `holder_id`.
+pub data ShownPeg { key number: Int, use: PegUse, holder: Text?, borrower: Text?, holder_id: Text? }
 
 // `years` are the seasons that the user may look at, from the newest.
 pub data Hut { year: Int, years: List<Int>, pegs: List<ShownPeg>, waiting: Int, may_change: Bool }
@@ -22,14 +23,15 @@ export query in_season(user: User, db: State, year: Int?) -> Hut {
   }
 
   has_names = access.may_see_names(db, user)
+  may_change = access.is_secretary(user) and shown_year == db.year()
   pegs = db.pegs.all().under(shown_year).to_list().map(((key, peg)) => ShownPeg {
     number: key.1,
     use: use_of(peg),
     holder: if has_names { peg.holder.map(id => db.name_on(id)) } else { none },
     borrower: if has_names { peg.borrower.map(id => db.name_on(id)) } else { none },
+    holder_id: if may_change { peg.holder } else { none },
   })
 
-  may_change = access.is_secretary(user) and shown_year == db.year()
   Hut { year: shown_year, years, pegs, waiting: db.tickets.size(), may_change }
 }
 
@@ -49,9 +51,23 @@ export mutation add_peg(_staff: Staff, edit db: State, year: Int) {
   db.pegs.insert((year, number), Peg {})
 }
 
-export mutation take_down(_staff: Staff, edit db: State, year: Int, number: Int) {
+// `holder_id` is the card of the leaver whom the secretary saw on it, or none if it was empty.
+export mutation take_down(_staff: Staff, edit db: State, year: Int, number: Int, holder_id: Text?) {
+  claim if succeeds {
+    (old db).pegs.row((year, number)) is some(was)
+      and was.holder == holder_id
+      and was.borrower is none
+  }
+
+  // No other peg is touched, so nobody else can lose theirs.
+  claim db.pegs.differs_only_at(old db.pegs, (year, number))
+
   db.check_is_current(year)
   peg = db.pegs.get((year, number)) else fail calls.invalid("That peg is already down.")
+  if peg.holder != holder_id {
+    fail calls.invalid("Peg {number} has changed hands, so nothing was taken down.")
+  }
+
   if not peg.can_be_given() {
     fail calls.invalid("Someone has that peg, so it has to stay.")
   }

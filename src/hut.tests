@@ -46,7 +46,7 @@ test "the secretary adds a peg, and can only take down a free one" {
     tab.click("Take down peg 3")
     tab.click("Take it down")
     expect tab.texts(css(".plate")) == ["1", "2"]
-    expect club.secretary.send(Server.hut.take_down(2026, each(1, 2))) fails e
+    expect club.take_down(each(1, 2)) fails e
       and e.message == "Someone has that peg, so it has to stay."
   })
 }
@@ -105,12 +105,11 @@ test "a leaver's peg stays up until its borrower has gone" {
     club = club_with_a_resting_member()
     club.accept("Pia", :winter)
     club.choose("Aino", :leave)
-    expect club.secretary.send(Server.hut.take_down(2026, 1)) fails e
-      and e.message == "Someone has that peg, so it has to stay."
+    expect club.take_down(1) fails e and e.message == "Someone has that peg, so it has to stay."
     expect club.secretary.send(Server.renewals.add_member(details_for("Mal"))) fails e
       and e.message.starts_with("Every peg is taken.")
     club.secretary.send(Server.offers.hand_back(club.id("Pia"), 2026))
-    club.secretary.send(Server.hut.take_down(2026, 1))
+    club.take_down(1)
   })
 }
 
@@ -128,8 +127,7 @@ test "the largest hut takes no more pegs, and carries them all into the next sea
 
 test "the last peg stays up" {
   play(() => {
-    expect Club(1, []).secretary.send(Server.hut.take_down(2026, 1)) fails e
-      and e.message == "A hut has from 1 to 500 pegs."
+    expect Club(1, []).take_down(1) fails e and e.message == "A hut has from 1 to 500 pegs."
   })
 }
 

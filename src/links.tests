@@ -173,7 +173,7 @@ test "a link stays dead if its member gets a peg again in the same season" {
     codes = inbox.codes().values()
     club.choose("Olli", :leave)
     if each(false, true) {
-      club.secretary.send(Server.hut.take_down(2026, 2))
+      club.take_down(2)
     } else {
       club.add_waiting(["Aino"])
       club.accept("Aino", :permanent)

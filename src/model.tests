@@ -242,7 +242,9 @@ pub fn Both.take_step(edit self, step: Step) {
     }
     :take_down => {
       number = 1 + step.pick % (@book.hooks.size + 1)
-      expect @accepts(Server.hut.take_down(year, number)) == @book.take_down(number)
+      holder_id =
+        @book.hooks.first_where(hook => hook.number == number)?.member.map(it => @club.id(it))
+      expect @accepts(Server.hut.take_down(year, number, holder_id)) == @book.take_down(number)
     }
     :move_to(number) => expect @moves(name, number) == @book.move(name, number)
     :next_season => {

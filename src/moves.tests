@@ -3,7 +3,6 @@ import test_tabs { BrowserTab, css }
 import server/scenarios { anonymous, kill, start, wait }
 import ./account { joined }
 import ./club { Club, club_with_an_empty_peg }
-import ./hut
 import ./inbox { Inbox }
 import ./main { play }
 import ./offers
@@ -30,7 +29,7 @@ test "a member moves to an empty peg, and the next new member gets their old one
 test "whoever has been resting longest is still lent first after a swap" {
   play(() => {
     var club = club_with_an_empty_peg()
-    club.secretary.send(Server.hut.take_down(2026, 5))
+    club.take_down(5)
     for name in ["Maija", "Riitta"] { club.choose(name, :rest) }
     club.move("Maija", 3)
     club.add_waiting(["Aino"])
@@ -54,7 +53,7 @@ test "a move carries into the next season, and leaves earlier winters as they we
 test "a borrower goes along, and a lent peg can't be taken back under its new number" {
   play(() => {
     var club = club_with_an_empty_peg()
-    club.secretary.send(Server.hut.take_down(2026, 5))
+    club.take_down(5)
     club.add_waiting(["Aino"])
     club.choose("Maija", :rest)
     club.accept("Aino", :winter)
@@ -128,7 +127,7 @@ test "nothing moves if a peg has changed hands or gone since the move was shown"
       "given" => club.accept("Aino", :permanent)
       "moved away" => club.move("Maija", 2)
       "lent" => club.accept("Eero", :winter)
-      "taken down" => club.secretary.send(Server.hut.take_down(2026, 5))
+      "taken down" => club.take_down(5)
       else => club.open_next_season()
     }
 

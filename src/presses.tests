@@ -4,7 +4,6 @@ import test_tabs { BrowserTab, css, open_tab }
 import server/scenarios { wait }
 import ./account { joined }
 import ./club { Club }
-import ./hut
 import ./inbox { Inbox }
 import ./main { play }
 import ./peg { Choice }
@@ -102,7 +101,7 @@ test "every press is told if the peg has gone" {
     tab = showing(club, screen, each(answers))
     press(tab, each(answers), () => {
       club.choose("Maija", :leave)
-      club.secretary.send(Server.hut.take_down(2026, 1))
+      club.take_down(1)
     })
 
     why = if screen is :link { "This link doesn't work" } else { "doesn't have a peg any more" }

@@ -5,7 +5,6 @@ import server/scenarios { kill, start, wait }
 import ./account { joined }
 import ./call_sheet { LastCall }
 import ./club { Club, club_with_an_empty_peg, day }
-import ./hut
 import ./main { play }
 import ./offers
 import ./peg { Choice }
@@ -17,7 +16,7 @@ with scenarios
 // Olli's is the only place that's free, and Aino is due it.
 fn club_where_olli_answers(choice: Choice, waiting: [Str] = ["Aino"]) -> Club {
   var club = club_with_an_empty_peg()
-  club.secretary.send(Server.hut.take_down(2026, 5))
+  club.take_down(5)
   club.add_waiting(waiting)
   club.choose("Olli", choice)
   club

@@ -10,6 +10,9 @@ import ./peg_drawing { PegDrawing }
 view HutScreen(year: Int? = none) at "/hut" in Shell {
   live wall = await Server.hut.in_season(year)
 
+  // A year and a peg, as they were shown when "Take down" was pressed.
+  var to_take_down: (Int, ShownPeg)? = none
+
   <title>"The hut"</title>
   <header>
     <hgroup>
@@ -40,9 +43,16 @@ view HutScreen(year: Int? = none) at "/hut" in Shell {
   </div>
   <ol class="wall">
     for peg in @wall.pegs {
-      <PegTile peg={peg} year={@wall.year} may_change={@wall.may_change}/>
+      <PegTile
+        peg={peg}
+        may_change={@wall.may_change}
+        on.take_down={@to_take_down = (@wall.year, peg)}
+      />
     }
   </ol>
+  if @to_take_down is some((shown_year, peg)) {
+    <TakeDownDialog year={shown_year} peg={peg} on.close={@to_take_down = none}/>
+  }
 }
 
 view SeasonMenu(years: List<Int>) {
@@ -54,32 +64,35 @@ view SeasonMenu(years: List<Int>) {
   </menus.Menu>
 }
 
-view PegTile(peg: ShownPeg, year: Int, may_change: Bool) {
+view PegTile(peg: ShownPeg, may_change: Bool, on.take_down) {
   <li class="tint-{peg.use.name}">
     <span class="plate">"{peg.number}"</span>
     <PegDrawing use={peg.use}/>
     if (peg.borrower else peg.holder) is some(name) { <strong>{name}</strong> }
     <small>{caption(peg)}</small>
     if may_change and peg.use is :free {
-      <button
-        class="link small"
-        aria-label="Take down peg {peg.number}"
-        on.click={await take_down(year, peg.number)}
-      >
+      <button class="link small" aria-label="Take down peg {peg.number}" on.click={on.take_down()}>
         "Take down"
       </button>
     }
   </li>
 }
 
-fn take_down(year: Int, number: Int) {
-  is_sure = await dialog.confirm(
-    "Take down peg {number}?",
-    detail: "The club will have one place fewer.",
-    accept: "Take it down",
-    is_destructive: true,
-  )
-  if is_sure { await Server.hut.take_down(year, number) }
+// `dialog.confirm` would go with the peg's button, without saying that the peg has changed hands.
+view TakeDownDialog(year: Int, peg: ShownPeg, on.close) {
+  fn confirm() {
+    on.close()
+    await Server.hut.take_down(year, peg.number, peg.holder_id)
+  }
+
+  <dialog.AlertDialog aria-label="Take down peg {peg.number}?" on.close={on.close()}>
+    <h2>"Take down peg {peg.number}?"</h2>
+    <p>"The club will have one place fewer."</p>
+    <footer>
+      <button on.click={on.close()}>"Cancel"</button>
+      <button class="danger" on.click={await confirm()}>"Take it down"</button>
+    </footer>
+  </dialog.AlertDialog>
 }
 
 fn caption(peg: ShownPeg) -> Text {
