@@ -1,10 +1,12 @@
-import server/scenarios { kill, set_peer, start, stored_rows, wait }
+import server/scenarios { kill, listen_at, set_peer, start, stored_rows, wait, write }
 import ./account { joined }
-import ./club { club_of_four }
+import ./club { Club, club_of_four, club_with_an_empty_peg }
 import ./inbox { Inbox }
 import ./main { play }
 import ./offers
 import ./peg { Choice }
+import ./hut
+import ./waiting
 
 with scenarios
 
@@ -121,5 +123,71 @@ test "a move in a new season leaves a waiting receipt from the last one as it wa
     set_peer("smtp", :ok)
     [receipt] = inbox.collect(after: 15m) else never
     expect receipt.text.contains("your answer for peg 1 in 2026–27")
+  })
+}
+
+// The relay is down. Maija has answered Leave for peg 1 and been moved to peg 3, and Aino is
+// waiting.
+fn club_with_a_moved_leaver() -> Club {
+  var club = club_with_an_empty_peg()
+  club.take_down(5)
+  club.add_waiting(["Aino"])
+  set_peer("smtp", :down)
+  club.choose("Maija", :leave)
+  club.move("Maija", 3)
+  club
+}
+
+test "a waiting receipt has the peg's last number, however its member then loses it" {
+  play(() => {
+    var club = club_with_a_moved_leaver(), inbox = Inbox()
+    match each("accepted", "taken down", "season") {
+      "accepted" => club.accept("Aino", :permanent)
+      "taken down" => club.take_down(3)
+      else => club.open_next_season()
+    }
+
+    club.move("Riitta", 2)
+    kill()
+    start([])
+    set_peer("smtp", :ok)
+    [receipt] = inbox.collect(after: 15m) else never
+    expect receipt.to == "maija" and receipt.text.contains("your answer for peg 3 in 2026–27")
+  })
+}
+
+test "a waiting receipt doesn't follow a lost peg, or another that its member gets later" {
+  play(() => {
+    var club = club_with_a_moved_leaver(), inbox = Inbox()
+    club.accept("Aino", :permanent)
+    club.move("Aino", 4)
+    club.secretary.send(Server.hut.add_peg(2026))
+    club.secretary.send(Server.waiting.add_again(club.id("Maija")))
+    club.accept("Maija", :permanent)
+    club.choose("Maija", :leave)
+    for number in [3, 2] { club.move("Maija", number) }
+    if each(false, true) { club.take_down(2) }
+    set_peer("smtp", :ok)
+    [first, second] = inbox.collect(after: 15m) else never
+    expect first.text.contains("for peg 3 in") and second.text.contains("for peg 2 in")
+  })
+}
+
+// The fake relay takes a mail at once even when it's slow, so this scene plays one by hand.
+test "a receipt is broken off if its peg is moved and lost before the relay has all of it" {
+  play(() => {
+    (club, is_moved) = (Club(2, ["Maija"]), each(false, true))
+    kill()
+    listen_at("relay", 2525)
+    start(["SMTP=127.0.0.1:2525"])
+    club.choose("Maija", :leave)
+    for line in ["220 relay", "250 relay", "250 sender ok", "250 recipient ok"] {
+      _ = write("relay", "{line}\r\n", 1s)
+    }
+
+    if is_moved { club.move("Maija", 2) }
+    club.take_down(if is_moved { 2 } else { 1 })
+    heard = write("relay", "354 go on\r\n", 1s)
+    expect heard.any(it => it.contains("\r\n.\r\n")) == not is_moved
   })
 }
