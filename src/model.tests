@@ -52,7 +52,7 @@ const deeds: List<Deed> = List.filled(6, Deed.choose(:rest)) + List.filled(6, De
   :tick(false), :move_to(1), :move_to(2), :move_to(4), :move_to(5),
 ]
 
-fn draw_steps(seed: u64, mix: [Deed]) -> List<Step> {
+pub fn draw_steps(seed: u64, mix: [Deed]) -> List<Step> {
   var dice = random.new(seed)
   List.filled_by(80, _ => Step {
     deed: mix[dice.below(mix.size)],
@@ -265,7 +265,7 @@ pub fn Both.take_step(edit self, step: Step) {
 // The days of the year on which the secretary may try to open a season.
 const opening_days: List<Text> = ["03-01", "01-01", "04-30", "05-01", "09-15", "12-31"]
 
-fn Both.opens_next_season(edit self) -> Bool {
+pub fn Both.opens_next_season(edit self) -> Bool {
   today = @today()
   is_open = @accepts(Server.seasons.open_next(@book.year + 1, notice_for("{today}")))
   expect is_open == @book.turn_the_page(today)

@@ -4,13 +4,13 @@
 import calls { Seen }
 import random
 import time
-import server/scenarios { anonymous, move_clock }
+import server/scenarios { anonymous, move_clock, set_peer }
 import ../share/winters { winter_name }
 import ./inbox { Inbox }
 import ./letters { LetterStatus }
 import ./links
 import ./main { play }
-import ./model { Both, Deed, Step }
+import ./model { Both, Deed, Step, draw_steps }
 import ./peg { Choice }
 import ./plain_book { PlainBook }
 import ./renewals { Answer }
@@ -40,6 +40,55 @@ test "the mail and the links agree with a plain book over many winters" (seed: u
       office.play_out(events[dice.below(events.size)], u8(dice.below(256)))
     }
   })
+}
+
+// Here members answer, move, lose their pegs and come back for others.
+const comings_and_goings: List<Deed> = List.filled(4, Deed.choose(:leave))
+  + List.filled(4, Deed.yes)
+  + [
+    :choose(:rest), :choose(:renew), :come_back, :come_back, :come_back, :withdraw, :take_down,
+    :take_down, :add_peg, :move_to(1), :move_to(2), :move_to(3), :move_to(4), :move_to(5),
+  ]
+
+// A receipt that has yet to go. It follows its member's peg for as long as that `is_theirs`.
+data Unsent { member: Text, number: Int, is_theirs: Bool = true }
+
+test "after an outage, each receipt has the last number that its peg had while it was theirs" (
+  seed: u64,
+) {
+  set_time_limit(2m)
+  steps = draw_steps(seed, comings_and_goings)
+  play(() => {
+    var both = Both(), unsent = List<Unsent>(), inbox = Inbox()
+    both.club.go_to_may()
+    set_peer("smtp", :down)
+    for at, step in steps {
+      before = copy both.book
+      if at == 60 { expect both.opens_next_season() } else { both.take_step(step) }
+      hooks = if both.book.year == before.year { copy both.book.hooks } else { [] }
+      for edit receipt in unsent {
+        hook = hooks.first_where(it => receipt.is_theirs and it.member == receipt.member)
+        receipt.is_theirs = hook is not none
+        receipt.number = hook?.number else receipt.number
+      }
+
+      for hook in hooks {
+        member = hook.member else continue
+        was = before.hooks.first_where(it => it.member == member) else continue
+        if (hook.choice, hook.was_lent) != (was.choice, was.was_lent) {
+          unsent.push(Unsent { member, number: hook.number })
+        }
+      }
+    }
+
+    set_peer("smtp", :ok)
+    expect inbox.collect(after: 30m).map(mail => (mail.to, number_in(mail.text)))
+      == unsent.sorted_by(it => it.member[..]).map(it => (it.member.lower_ascii(), it.number))
+  })
+}
+
+fn number_in(text: Str) -> Int {
+  text.cut_text(" peg ").1?.cut(' ').0.to_int() else panic("this mail names no peg")
 }
 
 data Link { code: Text, member: Text, sent_on: time.Date, is_dead: Bool = false }
