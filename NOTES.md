@@ -95,6 +95,7 @@ A place is a numbered peg in the hut. Everyone in the book has a card, whether o
 - "Members to chase" shows no address, no working letter, waiting to go, sent (with the day) or failed. That goes by the newest letter whose link works. The secretary can record an answer there, and is warned before a Leave.
 - Opening a link changes nothing and signs nobody in. It can be used again, even after the reply date. If the peg is lent, its page says that "someone" has it.
 - All of a member's links work until the next season opens, they lose the peg, their card's address is changed or removed, or the secretary presses "Cancel their links". Getting the address or a peg back doesn't revive them, and disabling a member's account doesn't end them. A dead link and a made-up one show the same page.
+- A waiting receipt gives the last number that the peg had while it was theirs in the receipt's season, however they then lose it, and even if they get another.
 - A member is mailed a receipt whenever their answer is changed, whoever changes it, and once a season when their peg is first lent. These have no link. Saving the same answer, taking a permanent place and a new season send none.
 - A receipt has the answer that was saved by that change. A member's receipts go in order, so the last to be sent is the one that stands. One that finds no address on the card is dropped.
 - Unsent mail survives a restart, and is tried for three days from when it was written, even if the relay refuses the address. It then counts as failed, which for a receipt is only logged. A waiting letter is dropped if its member has answered or its link has died.

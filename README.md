@@ -65,6 +65,7 @@ Links and receipts:
 - A change by link needs a link that works. It alters only that member's answer and adds only their receipt, even if the secretary is signed in. All the rules about pegs and holds apply to it.
 - A member's links die when they lose their peg, when their address is changed or removed, or when a season opens. Otherwise only the secretary can end them. A dead link never works again.
 - Each changed answer, and each peg's first loan of a season, saves a receipt of just that for its member. No other receipt is saved.
+- When a member's peg is given away or taken down, their waiting receipts about it are given the number that it had then. A receipt is edited in no other way.
 
 It's only tested that a saved letter or receipt is then mailed, and that the mail gives the right answer, peg and dates. It's also only tested that "Cancel their links" kills a member's links, that the secretary's other edits don't, and that a link is refused just when the member's own page would be.
 
@@ -123,7 +124,7 @@ The server checks on every change that nobody has two pegs, that borrowers are o
 
 Everything else is only tested:
 - A server that refused everything would keep the rules above. So src/model.tests plays random steps over many winters, as the secretary and with a clock that sometimes goes back, and the server has to accept and show just what a plain book does. That includes which peg each person gets, where a move leaves everyone, which leavers are held, the days on which a season can open, and the call sheet's order and last calls. It also checks that someone who has been rung only loses a permanent offer by their own act or the secretary's, and plays random steps between pressing "Take down" and confirming it.
-- src/post_model.tests plays letters, links, moves and changes of address beside that book. After each step, just the right mail has to have gone, just the right links have to work, and "Members to chase" has to agree. That includes who is skipped for having a letter from today.
+- src/post_model.tests plays letters, links, moves and changes of address beside that book. After each step, just the right mail has to have gone, just the right links have to work, and "Members to chase" has to agree. That includes who is skipped for having a letter from today. It also plays moves and lost pegs through an outage, and checks the peg's number in each receipt.
 - Scenes cover a relay that's down or slow, crashes while mail is waiting, the three days, the order of receipts, what a letter says after the reply date, and a Renew by link racing a borrower's yes.
 - src/access.tests checks that the secretary's calls refuse everyone else. It also changes a name, a note, a phone number or an address, and has outsiders try every read and write to see if they can tell. That includes the refusals about a hold.
 - src/presses.tests presses each answer on a link's page, a member's own and their card, against each answer that the book may have by then. src/menu.tests presses every link in the menus from every screen, on a phone too.

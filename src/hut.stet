@@ -73,7 +73,7 @@ export mutation take_down(_staff: Staff, edit db: State, year: Int, number: Int,
   }
 
   check_size(db.pegs.count_under(year) - 1)
-  if peg.holder is some(leaver) { db.end_links(leaver) }
+  if peg.holder is some(leaver) { db.part_with_peg(leaver, (year, number)) }
   db.pegs.remove((year, number))
 }
 

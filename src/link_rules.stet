@@ -160,6 +160,18 @@ fn keep_the_receipts(before: State, after: State, edit tx: Tx) {
     receipts_are_true(before, after),
   )
   proved require kept_true
+
+  kept_number = tx.keeps_rule(
+    "a waiting receipt keeps the last number of a peg that's lost",
+    lost_pegs_leave_their_numbers(before, after),
+  )
+  proved require kept_number
+
+  kept_unedited = tx.keeps_rule(
+    "a receipt is only edited to give it that last number, once",
+    receipts_only_gain_a_number(before, after),
+  )
+  proved require kept_unedited
 }
 
 // Returns what a change to a peg has to tell a member who keeps it.
@@ -179,9 +191,39 @@ fn news_is_told(before: State, after: State) -> Bool {
 }
 
 fn receipts_are_true(before: State, after: State) -> Bool {
-  after.receipts.all_changes(before.receipts, (key, _, new_receipt) => {
-    receipt = new_receipt else return true
+  after.receipts.all_changes(before.receipts, (key, was, new_receipt) => {
+    (none, some(receipt)) = (was, new_receipt) else return true
     peg = after.pegs.get(receipt.peg)
-    peg?.holder == key.0 and news_of(before.pegs.get(receipt.peg), peg) == receipt.news
+    peg?.holder == key.0
+      and news_of(before.pegs.get(receipt.peg), peg) == receipt.news
+      and receipt.last_number is none
+  })
+}
+
+fn lost_pegs_leave_their_numbers(before: State, after: State) -> Bool {
+  is_a_move(before, after) or after.pegs.all_changes(before.pegs, (key, was, peg) => {
+    id = was?.holder else return true
+    peg?.holder == id or after.receipts_have_last_numbers(id, key.0)
+  })
+}
+
+fn State.receipts_have_last_numbers(self, card_id: Str, year: Int) -> Bool {
+  claim result == every key: (Text, Text) {
+    if key.0 == card_id and @receipts.row(key) is some(receipt) and receipt.peg.0 == year {
+      receipt.last_number is not none
+    }
+  }
+
+  waiting = @receipts.all().under(card_id).to_list()
+  waiting.all(((_, receipt)) => receipt.peg.0 != year or receipt.last_number is not none)
+}
+
+fn receipts_only_gain_a_number(before: State, after: State) -> Bool {
+  after.receipts.all_changes(before.receipts, (key, old_receipt, new_receipt) => {
+    (some(was), some(receipt)) = (old_receipt, new_receipt) else return true
+    lost = (was.peg.0, receipt.last_number else return false)
+    was == Receipt { ..receipt, last_number: none }
+      and before.pegs.get(lost)?.holder == key.0
+      and after.pegs.get(lost)?.holder != key.0
   })
 }

@@ -44,8 +44,9 @@ pub fn receipt(db: State, card_id: Str, saved: Receipt) -> Mail? {
   to = try access.mailing_address(db, card_id)
   year = saved.peg.0
 
-  // They may have been moved while this was waiting, or have lost the peg.
-  peg = db.pegs.find(it => it.holder, (year, card_id))?.0.1 else saved.peg.1
+  // They may have been moved while this was waiting, or have lost the peg. The first number is only
+  // used if they lost it before the book kept the last.
+  peg = saved.last_number else db.pegs.find(it => it.holder, (year, card_id))?.0.1 else saved.peg.1
   winter = winter_name(year)
   (subject, news): (Text, Text) = match saved.news {
     :answered(choice) => (

@@ -28,7 +28,7 @@ export mutation accept(user: User, edit db: State, edit tx: Tx, offer: Offer) {
 fn give_peg(edit db: State, tx: Tx, id: Str) {
   (key, peg) = db.peg_to_give() else panic("an offer has a place")
   end_loan(edit db, id)
-  if peg.holder is some(leaver) { db.end_links(leaver) }
+  if peg.holder is some(leaver) { db.part_with_peg(leaver, key) }
   db.pegs.put(key, Peg { ..peg.given_to(id), choice: :renew, chosen_at: tx.now })
   db.tickets.remove(id)
 }

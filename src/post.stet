@@ -72,7 +72,12 @@ fn save_delivery(edit db: State, edit tx: Tx, code: Text, delivery: Delivery) {
 // Returns the serial number of the receipt that's done with.
 fn send_receipt(job: jobs.Job<Text>) -> Text {
   (key, receipt) = oldest_receipt(database.state(), job.value)
-  delivery = try_to_send(receipt.written_at, (db, _) => mails.receipt(db, job.value, receipt))
+
+  // It's read afresh, since its member may lose the peg while the relay is being spoken to.
+  delivery = try_to_send(receipt.written_at, (db, _) => {
+    mails.receipt(db, job.value, db.receipts.get(key) else panic("only its job removes a receipt"))
+  })
+
   if delivery is :failed {
     logging.warn("a receipt for card {job.value} couldn't be sent")
   }

@@ -118,7 +118,9 @@ data LinkUse { key: Text = "", count: Int = 0 }
 // What has happened to a member's peg, which they're mailed about.
 pub type News = answered(Choice) | lent
 
-pub data Receipt { peg: PegKey, news: News, written_at: Moment }
+// `peg` is as it was when this was written. If its member has lost it since, `last_number` is the
+// one that it had then.
+pub data Receipt { peg: PegKey, news: News, written_at: Moment, last_number: Int? = none }
 
 pub type State {
   pub names: store.Table<Text, UserName> = store.Table(),  // by account id
@@ -155,6 +157,49 @@ pub fn State.use_link(edit self, code: Str) {
 // Kills every link that this card has been sent.
 pub fn State.end_links(edit self, card_id: Str) {
   @link_rounds.put(card_id, @link_round(card_id) + 1)
+}
+
+// Call this when a leaver's peg is given away or taken down. Their links die, and their waiting
+// receipts about it keep its number.
+pub fn State.part_with_peg(edit self, card_id: Str, peg: PegKey) {
+  @end_links(card_id)
+  number_receipts(edit @receipts, card_id, peg)
+}
+
+fn number_receipts(edit receipts: store.Table<(Text, Text), Receipt>, card_id: Str, peg: PegKey) {
+  // The proofs of the rules about receipts need this stated here.
+  claim every key: (Text, Text) {
+    receipts.row(key)
+      == if key.0 == card_id {
+        numbered((old receipts).row(key), peg)
+      } else {
+        (old receipts).row(key)
+      }
+  }
+
+  waiting = receipts.all().under(card_id).to_list()
+  for done, (key, receipt) in waiting {
+    invariant every i in 0..waiting.size {
+      receipts.row(waiting[i].0)
+        == if i < done { numbered(waiting[i].1, peg) } else { some(waiting[i].1) }
+    }
+
+    invariant every other: (Text, Text) {
+      if other.0 != card_id or (old receipts).row(other) is none {
+        receipts.row(other) == (old receipts).row(other)
+      }
+    }
+
+    if receipt.peg.0 == peg.0 and receipt.last_number is none {
+      receipts.put(key, Receipt { ..receipt, last_number: peg.1 })
+    }
+  }
+}
+
+spec fn numbered(saved: Receipt?, peg: PegKey) -> Receipt? {
+  receipt = try saved
+  if receipt.peg.0 != peg.0 { return receipt }
+  Receipt { ..receipt, last_number: receipt.last_number else peg.1 }
 }
 
 pub const database = saved_state.Database<State>.new()

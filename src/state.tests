@@ -681,3 +681,25 @@ test "a receipt has the news of its member's own peg" {
 
   expect broken.contains("own peg")
 }
+
+test "a waiting receipt keeps the last number of a peg that's lost, and is edited in no other way" {
+  var book = sample_book()
+  key = ("eero", "9")
+  waiting = Receipt { peg: (2026, 4), news: :lent, written_at: now }
+  book.receipts.insert(key, waiting)
+  is_lost = each(false, true)
+  edited = each(
+    Receipt { ..waiting, last_number: 2 },
+    Receipt { ..waiting, last_number: 4 },
+    Receipt { ..waiting, last_number: 2, news: :answered(:leave) },
+    waiting,
+  )
+
+  broken = broken_in(book, "secretary", after => {
+    if is_lost { force_gift(edit after, 2, "pia") }
+    after.receipts.put(key, edited)
+  })
+
+  right = Receipt { ..waiting, last_number: if is_lost { 2 } else { none } }
+  expect if edited == right { broken == "" } else { broken.contains("last number") }
+}
