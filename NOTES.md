@@ -1,7 +1,7 @@
 # Notes
 
 ## Open questions
-- **What happens to a borrower when the member whose peg they're on is moved?** They go along to the new number, and the secretary is told so before confirming. A loan is of one member's place, so I don't count that as giving a peg away under rule 12, and the record of the winter isn't touched. The book doesn't tell the borrower, beyond showing the new number. The alternative is to refuse a move while either peg has a borrower, which would leave a wrong number in the book until the loan ends.
+None.
 
 ## Rules that always hold
 A place is a numbered peg in the hut. Everyone in the book has a card, whether or not they have an account.
@@ -33,6 +33,7 @@ A place is a numbered peg in the hut. Everyone in the book has a card, whether o
 25. A no that's undone at once leaves every offer and hold as it was.
 26. Pressing an answer saves it, finds it already saved, or says why not.
 27. A peg is only taken down while it's in the hands that the secretary saw.
+28. A borrower goes along with a member who is moved. That isn't giving their peg away, and the record of the winter isn't touched.
 
 ### Who may see and do what
 | Who | Sees | Does |
@@ -49,12 +50,12 @@ A place is a numbered peg in the hut. Everyone in the book has a card, whether o
 ## Other rules
 - A member can change their answer, even from leaving, until someone else accepts their peg, it's taken down, or the next season opens. But a leaver's change is refused while it would take away a held offer, whoever enters it. Their page says which applies, and names nobody.
 - Pressing the answer that's showing is checked like any other press, though a Leave isn't confirmed again. If the book has a different answer, nothing is saved, and the screen says that it has changed and shows the one that stands. If the link has died or the peg has gone, it says that. Otherwise nothing happens, except that a screen whose answer was changed while it was open says so at the next press, whichever that is.
-- A permanent offer is held once the secretary records "Didn't pick up" or "Wants to think it over". The hold ends when that person accepts, says no, is passed over or withdraws.
+- A permanent offer is held once the secretary records "Didn't pick up" or "Wants to think it over". The hold ends when that person accepts, says no, is passed over or withdraws, or when a season opens.
 - Someone may accept a permanent place while those ahead are still thinking. If one who is due hasn't been rung, the secretary is told whom to ring first, and a swimmer is told to wait for the secretary.
 - A member who never answers keeps their peg, and it's offered to nobody. The secretary is shown whom to chase.
 - A member may rest several winters running. The secretary can look back at earlier winters in the hut.
 - The reply date is a reminder, and a late answer still counts. It can't be set to a day that has passed. Days are those of Finland.
-- Offers are worked out afresh from the book. One that isn't held can go if a member takes their peg back, and a winter is never held. Even a held one can go if the secretary undoes a no, backdates an applicant, takes down a peg or copies a member onto it.
+- Offers are worked out afresh from the book. One that isn't held can go if a member takes their peg back, and a winter is never held. Even a held one can go if the secretary undoes a no, backdates an applicant, takes down a peg or copies a member onto it. Opening a season ends every hold.
 - Each list on the call sheet starts with the best claim, so a past borrower is below every first-timer who is due a winter.
 - Someone who is due a permanent place isn't offered a winter as well, unless they turn the permanent one down.
 - Once everyone has had a winter, the next goes to whoever has waited longest, however many they've had.
@@ -83,6 +84,7 @@ A place is a numbered peg in the hut. Everyone in the book has a card, whether o
 - If that peg is empty, the member moves there and their old one becomes empty. If another member has it, even one who is leaving, the two swap.
 - Each keeps their answer, their order among those who gave the same one, and any borrower. A peg that has been lent still can't be taken back under its new number, and no offer or hold changes.
 - The new number shows wherever the old one did this season, even in a letter or a receipt that's still waiting to go. It carries into the next season, and earlier winters stay as they were.
+- The secretary is told where a borrower goes before confirming. The borrower is only shown the new number.
 - A move sends no mail, and both members' links go on working.
 - If either peg changes hands before the move is confirmed, nothing moves, and the secretary is told which. A borrower's coming or going counts, and a changed answer doesn't. It's also refused if the peg has been taken down, or a new season opened.
 

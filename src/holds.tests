@@ -67,6 +67,18 @@ test "a hold doesn't come back with someone who withdrew" {
   })
 }
 
+test "opening a season ends every hold, even where the same person is still due the place" {
+  play(() => {
+    club = club_of_three(leavers: ["Maija"])
+    club.ring("Aino", :permanent, :thinking)
+    expect club.card("Aino").wait?.is_held == true
+    club.open_next_season()
+    expect club.due(:permanent) == ["Aino"] and club.card("Aino").wait?.is_held == false
+    accepting = Server.offers.accept(club.offer("Aino", :permanent, year: 2027))
+    expect joined("aino").send(accepting) fails e and e.kind is :forbidden
+  })
+}
+
 test "someone who withdrew and came back needn't be rung again about a winter" {
   play(() => {
     var club = Club(1, ["Maija"])
