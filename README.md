@@ -86,14 +86,14 @@ A card counts as a swimmer's own if it's tied to their account. That it's the ri
 That's about the offers at each moment, and not about who swims in the end. An offer that isn't held can go, so a first-timer can be left with nothing after a past borrower has accepted. That the call sheet and people's own pages show those offers is only tested.
 
 ### Saving an answer
-src/renewals.stet proves that, on any screen or by link:
+Every answer is saved by one function in src/renewals.stet, of which it's proved that:
 - An answer that isn't refused leaves the book with the one that was pressed. It's refused if the book had another than the one that was showing.
 - Pressing the answer that's showing changes no answer, and saves no receipt.
 
-That each press reaches the server, and what the screen then says, are only tested.
+That each press reaches that function as it was made, and what the screen then says, are only tested.
 
 ### Taking down a peg
-src/hut.stet proves that "Take down" touches only the peg that was asked for, and only while it has no borrower and the same member, or none, as the page sent. That the page sends what it showed at the press, and what the secretary is told, are only tested.
+src/hut.stet proves that "Take down" touches only the peg that was asked for, and only if it has no borrower and is in the hands that the page names. That the page names those that it showed at the press, and what the secretary is told, are only tested.
 
 ### Undoing a no
 src/undoing.stet and src/offers.stet prove that:
